@@ -1,0 +1,17 @@
+# Notes
+
+## Open questions about the spec
+- **Does a dock that comes out of unknown get an event?** Yes. Once the voltage has held for the hold time, it gets an attach or a detach with that time, even if it was in the same state before the gap. So an attach after an unknown means "seen docked", and needn't mean that someone put a scanner in just then.
+- **What about a batch that was really lost, and is resent after a later one?** A sample that's no newer than the dock's newest is ignored, since events that have been shown are never rewritten. The hole stays a hole. A station that sends its batches oldest first loses nothing.
+- **Is a voltage exactly on a threshold past it?** No. It counts as between the thresholds.
+- **Which scanner was it?** Samples don't say, so events and dock time belong to the dock.
+- **Whose month is it?** Months are in UTC, since the spec names no time zone.
+
+## Rules that must always hold
+1. A bounce is never an event: a dock attaches or detaches only after the voltage has stayed past the opposite threshold for the whole hold time. When it has, the event isn't missed.
+2. A voltage between the thresholds never attaches or detaches a dock.
+3. Nothing is guessed across a gap: the dock becomes unknown, the hold starts again, and the gap isn't counted as dock time.
+4. A dock never attaches twice or detaches twice in a row, unless it was unknown in between.
+5. A resent batch adds no events and no dock time.
+6. A dock's state and its events are saved together or not at all.
+7. A station's key can only upload, and only for that station's own docks.
