@@ -1,0 +1,23 @@
+// The tables.
+import server/db
+import server/idempotency_sql
+import server/members_sql
+import server/session_sql
+
+pub type Migrations {}
+
+// At startup the server runs any of these that it hasn't run before. To change a table, add a step
+// at the end, and never edit one that has run.
+pub Migrations is db.Schema {
+  steps = [
+    // Another app has another id, so neither starts on the other's database.
+    db.app_id("486401fabef98cc7"),
+    members_sql.create_table,
+    session_sql.create_table,
+    idempotency_sql.create_table,
+    db.step(
+      "create_station",
+      "create table station (id bigserial primary key, name text not null unique)",
+    ),
+  ]
+}
