@@ -1,0 +1,90 @@
+// The state machine that turns one dock's samples into events. It uses no clock and no database.
+import json { Json }
+import sql { Row }
+
+pub type State = unknown | attached | detached
+pub State is Json, Row
+
+// A kind of event, and the state that it puts the dock in.
+pub table Kind | state: State {
+  attach       | :attached
+  detach       | :detached
+  unknown      | :unknown
+}
+
+pub Kind is Json, Row
+
+pub data Event is Json, Row { kind: Kind, at: Moment }
+pub data Sample is Json { at: Moment, mv: Int }
+
+pub type HoldMs = Int where it >= 0
+pub type GapMs = Int where it >= 1
+
+pub data Rule { high_mv: Int, low_mv: Int, hold_ms: HoldMs, max_gap_ms: GapMs }
+  where low_mv < high_mv, "low_mv must be below high_mv"
+
+pub Rule is Json, Row
+
+pub fn Rule.is_gap(self, from: Moment, to: Moment) -> Bool {
+  to - from > Duration.from_ms(@max_gap_ms)
+}
+
+fn Rule.is_hold_over(self, since: Moment?, now: Moment) -> Bool {
+  since is some(start) and now - start >= Duration.from_ms(@hold_ms)
+}
+
+// All that has to be remembered of a dock's samples, from one batch to the next.
+pub data Contact is Row {
+  state: State = :unknown,
+  last_sample_at: Moment? = none,
+  high_since: Moment? = none,  // The start of the unbroken run of samples above the high threshold.
+  low_since: Moment? = none,   // The same, below the low threshold.
+}
+
+// A sample that isn't new is ignored, which is why a batch can be resent.
+pub fn Contact.is_new(self, sample: Sample) -> Bool {
+  sample.at > (@last_sample_at else return true)
+}
+
+// Runs a batch through the rule, and returns the events that it causes, oldest first.
+pub fn Contact.read_batch(edit self, rule: Rule, samples: [Sample]) -> List<Event> {
+  var events = List<Event>()
+  for sample in samples { events.append(@read_sample(rule, sample)) }
+
+  events
+}
+
+fn Contact.read_sample(edit self, rule: Rule, sample: Sample) -> List<Event> {
+  if not @is_new(sample) { return [] }
+
+  var events = List<Event>()
+  if @last_sample_at is some(last) and rule.is_gap(last, sample.at) {
+    // Nothing is known after the last sample before the gap, so that's the event's time.
+    @enter(Event { kind: :unknown, at: last }, edit events)
+    @drop_holds()
+  }
+
+  @last_sample_at = sample.at
+  @high_since = if sample.mv > rule.high_mv { @high_since else sample.at } else { none }
+  @low_since = if sample.mv < rule.low_mv { @low_since else sample.at } else { none }
+
+  if rule.is_hold_over(@high_since, sample.at) {
+    @enter(Event { kind: :attach, at: sample.at }, edit events)
+  } else if rule.is_hold_over(@low_since, sample.at) {
+    @enter(Event { kind: :detach, at: sample.at }, edit events)
+  }
+
+  events
+}
+
+// Puts the dock in the event's state. If it's there already, there's no event.
+fn Contact.enter(edit self, event: Event, edit events: List<Event>) {
+  if @state == event.kind.state { return }
+  @state = event.kind.state
+  events.push(event)
+}
+
+pub fn Contact.drop_holds(edit self) {
+  @high_since = none
+  @low_since = none
+}
