@@ -1,6 +1,7 @@
 // The state machine that turns one dock's samples into events. It uses no clock and no database.
 import json { Json }
 import sql { Row }
+import ./debounce_spec { History, after_batch, after_sample, remembers }
 
 pub type State = unknown | attached | detached
 pub State is Json, Row
@@ -30,7 +31,7 @@ pub fn Rule.is_gap(self, from: Moment, to: Moment) -> Bool {
 }
 
 fn Rule.is_hold_over(self, since: Moment?, now: Moment) -> Bool {
-  since is some(start) and now - start >= Duration.from_ms(@hold_ms)
+  since is some(start) and (now - start).ms() >= @hold_ms
 }
 
 // All that has to be remembered of a dock's samples, from one batch to the next.
@@ -48,13 +49,42 @@ pub fn Contact.is_new(self, sample: Sample) -> Bool {
 
 // Runs a batch through the rule, and returns the events that it causes, oldest first.
 pub fn Contact.read_batch(edit self, rule: Rule, samples: [Sample]) -> List<Event> {
+  // The state and the events are exactly those that the spec gives, whatever came before.
+  claim every before: History {
+    if remembers(old self, rule, before) {
+      after = after_batch(before, rule, samples)
+      remembers(self, rule, after) and after.events == before.events + result
+    }
+  }
+
   var events = List<Event>()
-  for sample in samples { events.append(@read_sample(rule, sample)) }
+  for done, sample in samples {
+    invariant every before: History {
+      if remembers(old self, rule, before) {
+        after = after_batch(before, rule, samples[..done])
+        remembers(self, rule, after) and after.events == before.events + events
+      }
+    }
+
+    events.append(@read_sample(rule, sample))
+  }
 
   events
 }
 
 fn Contact.read_sample(edit self, rule: Rule, sample: Sample) -> List<Event> {
+  claim every before: History {
+    if remembers(old self, rule, before) {
+      after = after_sample(before, rule, sample)
+      remembers(self, rule, after) and after.events == before.events + result
+    }
+  } by {
+    debounce_spec.extends_run(rule, :high, before.samples, sample)
+    debounce_spec.extends_run(rule, :low, before.samples, sample)
+    debounce_spec.longest_run_decides(rule, :high, before.samples, sample)
+    debounce_spec.longest_run_decides(rule, :low, before.samples, sample)
+  }
+
   if not @is_new(sample) { return [] }
 
   var events = List<Event>()

@@ -58,5 +58,11 @@ test "a sample that's late, or has the newest one's time, is ignored" {
 
 test "the longest hold and interval don't overflow" {
   rule = Rule { ..usual, hold_ms: Int.max_value(), max_gap_ms: Int.max_value() }
-  expect events_of([(-(1 << 48), high), (1 << 48, high)], rule) == ""
+  ends = [-(1 << 59), 1 << 59].map(micros => Sample {
+    at: Moment.checked_from_micros(micros) else panic("that's a Moment"),
+    mv: high,
+  })
+
+  var contact = Contact {}
+  expect contact.read_batch(rule, ends).is_empty()
 }

@@ -1,0 +1,151 @@
+// SPEC.md's rule, written over a dock's whole history and in its own words. debounce.stet is proved
+// to follow it. Nothing here calls that code, so that one slip can't change both.
+import ./debounce { Contact, Event, Rule, Sample, State }
+
+// `samples` has those that were taken since the rule was last set.
+pub spec data History {
+  state: State,
+  last_sample_at: Moment?,
+  samples: List<Sample>,
+  events: List<Event>,
+}
+
+pub type Threshold = high | low
+
+pub spec fn is_past(rule: Rule, threshold: Threshold, sample: Sample) -> Bool {
+  match threshold {
+    :high => sample.mv > rule.high_mv
+    :low => sample.mv < rule.low_mv
+  }
+}
+
+spec fn micros_between(from: Moment, to: Moment) -> Int { to.micros() - from.micros() }
+
+pub spec fn is_gap(rule: Rule, from: Moment, to: Moment) -> Bool {
+  micros_between(from, to) > rule.max_gap_ms * 1000
+}
+
+// The samples from `first` to the end are all past the threshold, with no gap among them.
+pub spec fn stays_past(rule: Rule, threshold: Threshold, samples: [Sample], first: Int) -> Bool {
+  0 <= first < samples.size
+    and every i in first..samples.size { is_past(rule, threshold, samples[i]) }
+    and every i in first + 1..samples.size { not is_gap(rule, samples[i - 1].at, samples[i].at) }
+}
+
+// The voltage has stayed past the threshold for the whole hold time, up to the last sample.
+pub spec fn has_held(rule: Rule, threshold: Threshold, samples: [Sample]) -> Bool {
+  any first in 0..samples.size {
+    stays_past(rule, threshold, samples, first)
+      and micros_between(samples[first].at, samples[samples.size - 1].at) >= rule.hold_ms * 1000
+  }
+}
+
+pub spec fn after_sample(before: History, rule: Rule, sample: Sample) -> History {
+  if before.last_sample_at is some(last) and sample.at <= last { return before }
+
+  last = before.last_sample_at else sample.at
+  is_lost = before.state != :unknown and is_gap(rule, last, sample.at)
+  reset: List<Event> = if is_lost { [Event { kind: :unknown, at: last }] } else { [] }
+  from: State = if is_lost { :unknown } else { before.state }
+
+  samples = before.samples + [sample]
+  state: State = if has_held(rule, :high, samples) {
+    :attached
+  } else if has_held(rule, :low, samples) {
+    :detached
+  } else {
+    from
+  }
+
+  change: List<Event> = if state == from {
+    []
+  } else {
+    [Event { kind: if state == :attached { :attach } else { :detach }, at: sample.at }]
+  }
+
+  History { state, last_sample_at: sample.at, samples, events: before.events + reset + change }
+}
+
+pub spec fn after_batch(before: History, rule: Rule, batch: [Sample]) -> History {
+  sample = batch.last() else return before
+  after_sample(after_batch(before, rule, batch[..batch.size - 1]), rule, sample)
+}
+
+// ## How a Contact stands for a History
+
+// The position at which the last run of samples past the threshold begins, or their count if the
+// last one isn't past it.
+pub spec fn run_start(rule: Rule, threshold: Threshold, samples: [Sample]) -> Int {
+  claim 0 <= result <= samples.size
+  claim every first in 0..samples.size {
+    stays_past(rule, threshold, samples, first) == (first >= result)
+  }
+
+  sample = samples.last() else return 0
+  end = samples.size - 1
+  if not is_past(rule, threshold, sample) { return samples.size }
+  if end == 0 or is_gap(rule, samples[end - 1].at, sample.at) { return end }
+  run_start(rule, threshold, samples[..end])
+}
+
+pub spec fn run_since(rule: Rule, threshold: Threshold, samples: [Sample]) -> Moment? {
+  samples.get(run_start(rule, threshold, samples))?.at
+}
+
+pub spec fn is_in_order(samples: [Sample]) -> Bool {
+  every i in 0..samples.size {
+    every j in i..samples.size { samples[i].at <= samples[j].at }
+  }
+}
+
+pub spec fn remembers(contact: Contact, rule: Rule, history: History) -> Bool {
+  samples = history.samples
+  contact.state == history.state
+    and contact.last_sample_at == history.last_sample_at
+    and (if samples.last() is some(last) { contact.last_sample_at == last.at })
+    and is_in_order(samples)
+    and contact.high_since == run_since(rule, :high, samples)
+    and contact.low_since == run_since(rule, :low, samples)
+}
+
+// A new dock has a history, and so does one whose holds were dropped for a new rule. From there,
+// `Contact.read_batch` carries it on.
+pub proof fn history_can_begin(contact: Contact, rule: Rule) {
+  require contact.high_since is none and contact.low_since is none
+
+  claim remembers(
+    contact,
+    rule,
+    History { state: contact.state, last_sample_at: contact.last_sample_at, samples: [], events: [] },
+  )
+}
+
+// It makes no difference where a station splits its samples into batches.
+pub proof fn splitting_is_harmless(before: History, rule: Rule, first: [Sample], second: [Sample]) {
+  claim after_batch(after_batch(before, rule, first), rule, second)
+    == after_batch(before, rule, first + second)
+}
+
+// It's enough to time the hold from the start of the last run.
+pub proof fn longest_run_decides(
+  rule: Rule,
+  threshold: Threshold,
+  samples: [Sample],
+  sample: Sample,
+) {
+  claim not is_in_order(samples + [sample]) or has_held(rule, threshold, samples + [sample])
+    == (run_since(rule, threshold, samples + [sample]) is some(since)
+      and micros_between(since, sample.at) >= rule.hold_ms * 1000)
+}
+
+// A sample ends the last run, begins a new one or adds to it.
+pub proof fn extends_run(rule: Rule, threshold: Threshold, samples: [Sample], sample: Sample) {
+  claim run_since(rule, threshold, samples + [sample])
+    == if not is_past(rule, threshold, sample) {
+      none
+    } else if samples.last() is some(last) and not is_gap(rule, last.at, sample.at) {
+      some(run_since(rule, threshold, samples) else sample.at)
+    } else {
+      some(sample.at)
+    }
+}
