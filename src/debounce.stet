@@ -1,7 +1,10 @@
 // The state machine that turns one dock's samples into events. It uses no clock and no database.
 import json { Json }
 import sql { Row }
-import ./debounce_spec { History, after_batch, after_sample, remembers }
+import ./debounce_spec {
+  History, after_batch, after_sample, alternates, are_covered, are_in_order, is_witnessed,
+  remembers, state_after,
+}
 
 pub type State = unknown | attached | detached
 pub State is Json, Row
@@ -57,8 +60,25 @@ pub fn Contact.read_batch(edit self, rule: Rule, samples: [Sample]) -> List<Even
     }
   }
 
+  claim alternates(old @state, result) and @state == state_after(old @state, result)
+  claim are_in_order(old @last_sample_at, result, @last_sample_at)
+  claim every event in result { is_witnessed(rule, event, samples) }
+
+  // A batch is covered once it's been read, and stays so, since `last_sample_at` never goes back.
+  // Reading it again then does nothing, under any rule.
+  claim are_covered(samples, @last_sample_at)
+  claim if are_covered(samples, old @last_sample_at) { result.is_empty() and self == old self }
+
   var events = List<Event>()
   for done, sample in samples {
+    invariant alternates(old @state, events) and @state == state_after(old @state, events)
+    invariant are_in_order(old @last_sample_at, events, @last_sample_at)
+    invariant every event in events { is_witnessed(rule, event, samples) }
+    invariant are_covered(samples[..done], @last_sample_at)
+    invariant if are_covered(samples, old @last_sample_at) {
+      events.is_empty() and self == old self
+    }
+
     invariant every before: History {
       if remembers(old self, rule, before) {
         after = after_batch(before, rule, samples[..done])

@@ -66,3 +66,13 @@ test "the longest hold and interval don't overflow" {
   var contact = Contact {}
   expect contact.read_batch(rule, ends).is_empty()
 }
+
+test "a resent batch adds nothing, even with samples of the next one" {
+  batch = samples_of([(0, high), (200, high), (900, low), (1000, low)])
+  var contact = Contact {}
+  expect contact.read_batch(usual, batch).size == 2
+  before = contact
+  expect contact.read_batch(usual, batch).is_empty() and contact == before
+  expect contact.read_batch(usual, batch + samples_of([(1100, low)]))
+    == [Event { kind: :detach, at: Moment.from_ms(1100) }]
+}

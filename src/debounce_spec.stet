@@ -71,6 +71,43 @@ pub spec fn after_batch(before: History, rule: Rule, batch: [Sample]) -> History
   after_sample(after_batch(before, rule, batch[..batch.size - 1]), rule, sample)
 }
 
+// ## What must never go wrong, whatever the rule says
+
+// No event repeats the one before it, and the first changes the state that the dock began in.
+pub spec fn alternates(start: State, events: [Event]) -> Bool {
+  (if events.first() is some(first) { first.kind.state != start })
+    and every i in 1..events.size { events[i].kind != events[i - 1].kind }
+}
+
+pub spec fn state_after(start: State, events: [Event]) -> State {
+  if events.last() is some(last) { last.kind.state } else { start }
+}
+
+// The events are oldest first, and within these times. A time that's none is before all others.
+pub spec fn are_in_order(from: Moment?, events: [Event], to: Moment?) -> Bool {
+  is_no_later(from, to)
+    and every event in events { is_no_later(from, event.at) and is_no_later(event.at, to) }
+    and every i in 1..events.size { events[i - 1].at <= events[i].at }
+}
+
+pub spec fn is_no_later(first: Moment?, second: Moment?) -> Bool {
+  if first is some(earlier) { second is some(later) and earlier <= later }
+}
+
+// An attach or a detach has the time of a real sample, which was past its threshold.
+pub spec fn is_witnessed(rule: Rule, event: Event, samples: [Sample]) -> Bool {
+  match event.kind {
+    :attach => any sample in samples { sample.at == event.at and sample.mv > rule.high_mv }
+    :detach => any sample in samples { sample.at == event.at and sample.mv < rule.low_mv }
+    :unknown => true
+  }
+}
+
+// The samples are all covered by what a dock has read up to `last_sample_at`.
+pub spec fn are_covered(samples: [Sample], last_sample_at: Moment?) -> Bool {
+  every sample in samples { is_no_later(sample.at, last_sample_at) }
+}
+
 // ## How a Contact stands for a History
 
 // The position at which the last run of samples past the threshold begins, or their count if the
