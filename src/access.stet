@@ -3,7 +3,7 @@
 
 import sql
 import server/auth
-import server/http { Staff }
+import server/http { SignedIn, Staff }
 import server/members_sql
 import server/tables
 
@@ -23,4 +23,15 @@ pub fn sign_in(request: http.SignInRequest) -> auth.SignIn<Text> {
 pub type Stations {}
 Stations is tables.Shared { name = "station" }
 
+pub type Docks {}
+
+Docks is tables.Shared {
+  name = "dock"
+  fixed = ["station_id"]
+}
+
 pub fn stations_for(_: Staff<Text>) -> sql.Writable<Stations, sql.Everyone> { Stations.rows() }
+pub fn docks_for(_: Staff<Text>) -> sql.Writable<Docks, sql.Everyone> { Docks.rows() }
+
+pub fn visible_stations(_: SignedIn<Text>) -> sql.Rows<Stations> { Stations.rows().read_only() }
+pub fn visible_docks(_: SignedIn<Text>) -> sql.Rows<Docks> { Docks.rows().read_only() }

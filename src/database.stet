@@ -19,5 +19,24 @@ pub Migrations is db.Schema {
       "create_station",
       "create table station (id bigserial primary key, name text not null unique)",
     ),
+    db.step(
+      "create_dock",
+      """
+        create table dock (
+          id bigserial primary key,
+          station_id bigint not null references station,
+          name text not null,
+          high_mv bigint not null,
+          low_mv bigint not null,
+          hold_ms bigint not null,
+          max_gap_ms bigint not null,
+          state text not null default 'unknown',
+          last_sample_at timestamptz,
+          high_since timestamptz,
+          low_since timestamptz,
+          unique (station_id, name),
+          constraint dock_has_valid_rule check (low_mv < high_mv and hold_ms >= 0 and max_gap_ms >= 1))
+        """,
+    ),
   ]
 }

@@ -150,11 +150,12 @@ pub spec fn remembers(contact: Contact, rule: Rule, history: History) -> Bool {
 pub proof fn history_can_begin(contact: Contact, rule: Rule) {
   require contact.high_since is none and contact.low_since is none
 
-  claim remembers(
-    contact,
-    rule,
-    History { state: contact.state, last_sample_at: contact.last_sample_at, samples: [], events: [] },
-  )
+  claim remembers(contact, rule, History {
+    state: contact.state,
+    last_sample_at: contact.last_sample_at,
+    samples: [],
+    events: [],
+  })
 }
 
 // It makes no difference where a station splits its samples into batches.
@@ -170,9 +171,10 @@ pub proof fn longest_run_decides(
   samples: [Sample],
   sample: Sample,
 ) {
-  claim not is_in_order(samples + [sample]) or has_held(rule, threshold, samples + [sample])
-    == (run_since(rule, threshold, samples + [sample]) is some(since)
-      and micros_between(since, sample.at) >= rule.hold_ms * 1000)
+  claim not is_in_order(samples + [sample])
+    or has_held(rule, threshold, samples + [sample])
+      == (run_since(rule, threshold, samples + [sample]) is some(since)
+        and micros_between(since, sample.at) >= rule.hold_ms * 1000)
 }
 
 // A sample ends the last run, begins a new one or adds to it.

@@ -13,6 +13,7 @@ import server/session_sql
 import ./access
 import ./accounts
 import ./database
+import ./docks
 import ./stations
 
 fn add_routes(edit router: http.Router<Text>) {
@@ -20,6 +21,7 @@ fn add_routes(edit router: http.Router<Text>) {
   router.ignore_idempotency_keys()
   accounts.add_routes(edit router)
   stations.add_routes(edit router)
+  docks.add_routes(edit router)
   router.health("/healthz", () => true)
 }
 

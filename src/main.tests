@@ -1,5 +1,6 @@
 // Scenes run the real server beside an empty database, on a simulated network and clock. The other
 // files' scenes start it with these helpers.
+import json
 import server/db { Schema }
 import server/scenarios { Reply, TestClient, anonymous, as_user }
 import server/test_db
@@ -14,3 +15,13 @@ pub fn try_login(password: Str) -> Reply {
 }
 
 pub fn operator() -> TestClient { as_user("olga").with_login(try_login("the first password")) }
+
+pub fn add_station(by: TestClient, name: Str) -> Int {
+  by.post("/stations", json.object().put("name", name).finish()).int_at("id")
+}
+
+pub const usual_rule: Str = `{"high_mv":3000,"low_mv":1000,"hold_ms":200,"max_gap_ms":500}`
+
+pub fn try_add_dock(by: TestClient, station_id: Int, name: Str, rule: Str = usual_rule) -> Reply {
+  by.post("/stations/{station_id}/docks", "\{\"name\":{json.quote(name)},\"rule\":{rule}}")
+}

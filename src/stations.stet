@@ -2,17 +2,24 @@
 import error
 import json { Json }
 import sql { Row }
-import server/db { Tx }
-import server/http { Created, Staff }
+import server/db { Page, Tx }
+import server/http { Created, SignedIn, Staff }
+import server/owned
 import server/verbs { Verbs }
 import ./access
 
-pub fn add_routes(edit router: http.Router<Text>) { router.change("POST /stations", add_station) }
+pub fn add_routes(edit router: http.Router<Text>) {
+  router.change("POST /stations", add_station)
+  router.read("GET /stations", list_stations)
+}
 
 pub type Name = Text where 1 <= it.char_count() <= 100
 
+// Reads a list's `after` and `limit` from the query string.
+pub type Paging = owned.Wanted<500>
+
 data NewStation is Json { name: Name }
-data Station is Json, Row { id: Int, name: Text }
+pub data Station is Json, Row { id: Int, name: Text }
 
 fn add_station(operator: Staff<Text>, edit tx: Tx, new: NewStation) -> Created<Station> {
   Created(
@@ -22,4 +29,8 @@ fn add_station(operator: Staff<Text>, edit tx: Tx, new: NewStation) -> Created<S
       """)
       else fail error.conflict("Another station has that name.", code: "name_taken")
   )
+}
+
+fn list_stations(viewer: SignedIn<Text>, paging: Paging) -> Page<Station> {
+  db.page<Station>(access.visible_stations(viewer), "id", paging.page())
 }

@@ -1,0 +1,38 @@
+import server/scenarios { anonymous }
+import ./main { add_station, operator, try_add_dock, usual_rule, with_server }
+
+with scenarios
+
+test "a new dock is unknown" {
+  with_server(() => {
+    olga = operator()
+    added = try_add_dock(olga, add_station(olga, "Bay 1"), "A")
+    expect added.status() == 201 and added.json_at("rule") == usual_rule
+    expect added.text_at("state") == "unknown" and added.json_at("last_sample_at") == "null"
+    expect olga.get("/docks/1").body == added.body
+    expect olga.get("/docks").json_at("items.0") == added.body
+    expect olga.get("/docks/2").status() == 404 and anonymous().get("/docks").status() == 401
+  })
+}
+
+test "a dock needs a station, and a name that's free in it" {
+  with_server(() => {
+    olga = operator()
+    (first, second) = (add_station(olga, "Bay 1"), add_station(olga, "Bay 2"))
+    expect olga.get("/stations").text_at("items.1.name") == "Bay 2"
+    expect try_add_dock(olga, first, "A").status() == 201
+    expect try_add_dock(olga, first, "A").text_at("code") == "name_taken"
+    expect try_add_dock(olga, second, "A").status() == 201
+    expect try_add_dock(olga, 99, "A").status() == 404
+  })
+}
+
+test "a rule that makes no sense is refused" {
+  with_server(() => {
+    olga = operator()
+    station_id = add_station(olga, "Bay 1")
+    for (good, bad) in [("1000", "3000"), ("1000", "3001"), ("200", "-1"), ("500", "0")] {
+      expect try_add_dock(olga, station_id, "A", usual_rule.replace(good, bad)).status() == 400
+    }
+  })
+}
