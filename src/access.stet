@@ -2,18 +2,23 @@
 // functions.
 
 import sql
+import server/api_keys_sql
 import server/auth
-import server/http { SignedIn, Staff }
+import server/http { SignedIn }
 import server/members_sql
 import server/tables
+import server/verbs
 
 // ## Callers
 
 // Operators log in with a password, because only a session can issue an API key.
 pub const accounts: members_sql.Accounts = members_sql.Accounts {}
 pub const operator_role = 1
+pub type Operator = verbs.HasRole<Text, operator_role>
 
 pub fn sign_in(request: http.SignInRequest) -> auth.SignIn<Text> {
+  by_key = api_keys_sql.by_api_key(request.bearer(), members_sql.account_of)
+  if by_key is not :unknown { return by_key }
   members_sql.identify_caller(request, accounts)
 }
 
@@ -30,8 +35,8 @@ Docks is tables.Shared {
   fixed = ["station_id"]
 }
 
-pub fn stations_for(_: Staff<Text>) -> sql.Writable<Stations, sql.Everyone> { Stations.rows() }
-pub fn docks_for(_: Staff<Text>) -> sql.Writable<Docks, sql.Everyone> { Docks.rows() }
+pub fn stations_for(_: Operator) -> sql.Writable<Stations, sql.Everyone> { Stations.rows() }
+pub fn docks_for(_: Operator) -> sql.Writable<Docks, sql.Everyone> { Docks.rows() }
 
 pub fn visible_stations(_: SignedIn<Text>) -> sql.Rows<Stations> { Stations.rows().read_only() }
 pub fn visible_docks(_: SignedIn<Text>) -> sql.Rows<Docks> { Docks.rows().read_only() }

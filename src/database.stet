@@ -1,4 +1,5 @@
 // The tables.
+import server/api_keys_sql
 import server/db
 import server/idempotency_sql
 import server/members_sql
@@ -38,5 +39,6 @@ pub Migrations is db.Schema {
           constraint dock_has_valid_rule check (low_mv < high_mv and hold_ms >= 0 and max_gap_ms >= 1))
         """,
     ),
+    api_keys_sql.create_table,
   ]
 }

@@ -3,9 +3,9 @@ import error
 import json { Json }
 import sql { Row }
 import server/db { Page, Tx }
-import server/http { Created, SignedIn, Staff }
+import server/http { Created, SignedIn }
 import server/verbs { Verbs }
-import ./access
+import ./access { Operator }
 import ./debounce { Rule, State }
 import ./stations { Name, Paging, Station }
 
@@ -29,12 +29,7 @@ DockView is Json { writes_null = true }
 
 data NewDock is Json { name: Name, rule: Rule }
 
-fn add_dock(
-  operator: Staff<Text>,
-  edit tx: Tx,
-  station_id: Int,
-  new: NewDock,
-) -> Created<DockView> {
+fn add_dock(operator: Operator, edit tx: Tx, station_id: Int, new: NewDock) -> Created<DockView> {
   station = error.found(tx.find<Station>(access.stations_for(operator), station_id))
   rule = new.rule
   Created(

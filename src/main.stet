@@ -10,18 +10,21 @@ import server/http
 import server/members
 import server/session
 import server/session_sql
-import ./access
+import ./access { Operator }
 import ./accounts
+import ./api_keys
 import ./database
 import ./docks
 import ./stations
 
 fn add_routes(edit router: http.Router<Text>) {
-  // Every write is safe to repeat without a key, since names are unique.
+  // Every write is safe to repeat without an idempotency key, since names are unique and a new key
+  // replaces the last.
   router.ignore_idempotency_keys()
   accounts.add_routes(edit router)
   stations.add_routes(edit router)
   docks.add_routes(edit router)
+  api_keys.add_routes(edit router)
   router.health("/healthz", () => true)
 }
 
@@ -30,7 +33,7 @@ fn main() {
   system.private_file_modes()  // so that this machine's other users can't read what it saves
   host = settings.host("HOST") else "127.0.0.1"
   port = settings.port("PORT") else 8080
-  http_config = http.Config { max_body: 65_536, staff_role: access.operator_role }
+  http_config = http.Config { max_body: 65_536 }
 
   // Check the settings first, since a migration can't be undone.
   http_config.validate(host)

@@ -25,3 +25,14 @@ pub const usual_rule: Str = `{"high_mv":3000,"low_mv":1000,"hold_ms":200,"max_ga
 pub fn try_add_dock(by: TestClient, station_id: Int, name: Str, rule: Str = usual_rule) -> Reply {
   by.post("/stations/{station_id}/docks", "\{\"name\":{json.quote(name)},\"rule\":{rule}}")
 }
+
+pub const confirmation: Str = `{"password":"the first password"}`
+
+// Returns a client with the key in this reply.
+pub fn holder_of(issued: Reply, name: Str = "station") -> TestClient {
+  as_user(name).with_header("authorization", "Bearer {issued.text_at("key")}")
+}
+
+pub fn issue_key(by: TestClient, station_id: Int) -> TestClient {
+  holder_of(by.post("/stations/{station_id}/key", confirmation), "station{station_id}")
+}

@@ -3,10 +3,10 @@ import error
 import json { Json }
 import sql { Row }
 import server/db { Page, Tx }
-import server/http { Created, SignedIn, Staff }
+import server/http { Created, SignedIn }
 import server/owned
 import server/verbs { Verbs }
-import ./access
+import ./access { Operator }
 
 pub fn add_routes(edit router: http.Router<Text>) {
   router.change("POST /stations", add_station)
@@ -21,7 +21,7 @@ pub type Paging = owned.Wanted<500>
 data NewStation is Json { name: Name }
 pub data Station is Json, Row { id: Int, name: Text }
 
-fn add_station(operator: Staff<Text>, edit tx: Tx, new: NewStation) -> Created<Station> {
+fn add_station(operator: Operator, edit tx: Tx, new: NewStation) -> Created<Station> {
   Created(
     tx.execute_one<Station>("""
       insert into {access.stations_for(operator)} (name) values ({new.name})
