@@ -4,6 +4,7 @@
 import sql
 import server/api_keys_sql
 import server/auth
+import server/db { Tx }
 import server/http { SignedIn }
 import server/members_sql
 import server/tables
@@ -20,6 +21,15 @@ pub fn sign_in(request: http.SignInRequest) -> auth.SignIn<Text> {
   by_key = api_keys_sql.by_api_key(request.bearer(), members_sql.account_of)
   if by_key is not :unknown { return by_key }
   members_sql.identify_caller(request, accounts)
+}
+
+// A station that has signed in with its key.
+pub check Uploader { pub readonly station_id: Int }
+
+// Revoking the key waits for this transaction to end.
+pub fn uploader(edit tx: Tx, caller: SignedIn<Text>) -> Uploader {
+  device = api_keys_sql.lock_device(edit tx, caller)
+  Uploader { station_id: device.to_int() else panic("a device key is issued for a station's id") }
 }
 
 // ## Tables

@@ -1,6 +1,7 @@
 // The tables.
 import server/api_keys_sql
 import server/db
+import server/db_group
 import server/idempotency_sql
 import server/members_sql
 import server/session_sql
@@ -40,5 +41,20 @@ pub Migrations is db.Schema {
         """,
     ),
     api_keys_sql.create_table,
+    db_group.create_table,
+    db.step(
+      "create_event",
+      """
+        alter table dock add column event_count bigint not null default 0;
+        create table event (
+          dock_id bigint not null references dock,
+          number bigint not null,
+          batch bigserial,
+          kind text not null,
+          at timestamptz not null,
+          primary key (dock_id, number));
+        create index event_by_batch on event (dock_id, batch, number)
+        """,
+    ),
   ]
 }

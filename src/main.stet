@@ -16,15 +16,17 @@ import ./api_keys
 import ./database
 import ./docks
 import ./stations
+import ./uploads
 
 fn add_routes(edit router: http.Router<Text>) {
-  // Every write is safe to repeat without an idempotency key, since names are unique and a new key
-  // replaces the last.
+  // Every write is safe to repeat without an idempotency key, since names are unique, a new API key
+  // replaces the last, and a resent sample is ignored.
   router.ignore_idempotency_keys()
   accounts.add_routes(edit router)
   stations.add_routes(edit router)
   docks.add_routes(edit router)
   api_keys.add_routes(edit router)
+  uploads.add_routes(edit router)
   router.health("/healthz", () => true)
 }
 
@@ -39,7 +41,8 @@ fn main() {
   http_config.validate(host)
   session.bearer_only()
 
-  var opened = db.open_from_settings(db.all_serializable())
+  // Each write that depends on a row locks it first, so stations don't conflict with each other.
+  var opened = db.open_from_settings(db.all_read_committed())
   opened.migrate<database.Migrations>()
   with Db = opened {
     members.add_admin_from_env(

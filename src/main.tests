@@ -1,9 +1,11 @@
 // Scenes run the real server beside an empty database, on a simulated network and clock. The other
 // files' scenes start it with these helpers.
 import json
+import time
 import server/db { Schema }
 import server/scenarios { Reply, TestClient, anonymous, as_user }
 import server/test_db
+import ./debounce { Sample }
 
 pub fn with_server(scene: fn()) {
   settings: [Str] = ["ADMIN_NAME=olga", "ADMIN_PASSWORD=the first password"]
@@ -35,4 +37,26 @@ pub fn holder_of(issued: Reply, name: Str = "station") -> TestClient {
 
 pub fn issue_key(by: TestClient, station_id: Int) -> TestClient {
   holder_of(by.post("/stations/{station_id}/key", confirmation), "station{station_id}")
+}
+
+// An operator, and a station with one dock, whose id is 1.
+pub fn set_up(rule: Str = usual_rule) -> (TestClient, TestClient) {
+  olga = operator()
+  station_id = add_station(olga, "Bay 1")
+  expect try_add_dock(olga, station_id, "A", rule).int_at("id") == 1
+  (olga, issue_key(olga, station_id))
+}
+
+pub const high = 5000
+pub const low = 0
+
+// Readings count their milliseconds from here, which is nine hours before a scene begins.
+pub fn start_of_march() -> Moment {
+  time.parse("2027-03-01T00:00:00Z") else panic("that's a time")
+}
+
+// Each reading is a time and a voltage.
+pub fn upload(station: TestClient, readings: [(Int, Int)], dock_id: Int = 1) -> Reply {
+  samples = readings.map(((ms, mv)) => Sample { at: start_of_march() + Duration.from_ms(ms), mv })
+  station.post("/docks/{dock_id}/samples", json.object().put("samples", samples).finish())
 }

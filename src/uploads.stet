@@ -1,0 +1,46 @@
+// The route that stations post their samples to.
+import error
+import json { Json }
+import server/db { Tx }
+import server/http { SignedIn }
+import server/verbs { Verbs }
+import ./access
+import ./debounce { Sample }
+import ./ledger { Receipt }
+
+pub fn add_routes(edit router: http.Router<Text>) {
+  options = http.Options { caller_kinds: ["device"], max_body: 1 << 20 }
+  router.with(options, group => group.change("POST /docks/:id/samples", receive_batch))
+}
+
+type Samples = List<Sample> where it.size <= 10_000
+
+data Batch is Json { samples: Samples }
+
+// One sample from a wrong clock, far in the future, would make all the real ones look resent.
+const max_clock_lead = 5m
+
+fn check_times(samples: [Sample], now: Moment) {
+  claim if succeeds {
+    every sample in samples { sample.at <= now + max_clock_lead }
+  }
+
+  error.check(
+    samples.all(sample => Moment.epoch() <= sample.at <= now + max_clock_lead),
+    "A sample is from before 1970, or over 5 minutes in the future.",
+    code: "bad_clock",
+  )
+  for i in 1..samples.size {
+    error.check(
+      samples[i - 1].at < samples[i].at,
+      "Each sample must be later than the one before it.",
+      code: "out_of_order",
+    )
+  }
+}
+
+fn receive_batch(caller: SignedIn<Text>, edit tx: Tx, id: Int, batch: Batch) -> Receipt {
+  station = access.uploader(edit tx, caller)
+  check_times(batch.samples, Clock.now())
+  ledger.save_batch(edit tx, station, id, batch.samples)
+}

@@ -1,0 +1,77 @@
+import server/scenarios { anonymous, kill, start }
+import server/test_db
+import ./main { add_station, high, issue_key, low, set_up, upload, with_server }
+
+with scenarios
+
+fn saved_kinds() -> Text {
+  test_db.rows("select kind from event order by number").map(row => row[0] else "null").join(" ")
+}
+
+test "a hold carries on into the next batch, even after a restart" {
+  with_server(() => {
+    (olga, station) = set_up()
+    expect upload(station, [(0, high), (100, high)]).body
+      == `{"accepted":2,"ignored":0,"new_events":0}`
+
+    kill()
+    start([])
+    expect upload(station, [(200, high)]).int_at("new_events") == 1
+    dock = olga.get("/docks/1")
+    expect dock.text_at("state") == "attached" and saved_kinds() == "attach"
+    expect dock.text_at("last_sample_at") == "2027-03-01T00:00:00.200Z"
+  })
+}
+
+test "a resent batch adds no events, even after later ones" {
+  with_server(() => {
+    (_, station) = set_up()
+    first = [(0, high), (200, high)]
+    _ = upload(station, first)
+    expect upload(station, first).body == `{"accepted":0,"ignored":2,"new_events":0}`
+    expect upload(station, [(200, high), (300, low), (500, low)]).body
+      == `{"accepted":2,"ignored":1,"new_events":1}`
+
+    expect upload(station, first).int_at("new_events") == 0
+    expect upload(station, []).int_at("accepted") == 0
+    expect saved_kinds() == "attach detach"
+  })
+}
+
+test "a batch that comes late doesn't fill its hole" {
+  with_server(() => {
+    (olga, station) = set_up()
+    _ = upload(station, [(0, high), (200, high)])
+    _ = upload(station, [(1000, high)])
+    expect upload(station, [(400, high), (800, high)]).int_at("ignored") == 2
+    expect saved_kinds() == "attach unknown" and olga.get("/docks/1").text_at("state") == "unknown"
+  })
+}
+
+test "only a dock's own station uploads for it, with its current key" {
+  with_server(() => {
+    (olga, station) = set_up()
+    readings = [(0, high), (200, high)]
+    expect upload(issue_key(olga, add_station(olga, "Bay 2")), readings).status() == 404
+    expect upload(station, readings, dock_id: 2).status() == 404
+    expect upload(olga, readings).status() == 401 and upload(anonymous(), readings).status() == 401
+
+    renewed = issue_key(olga, 1)
+    expect upload(station, readings).status() == 401 and upload(renewed, []).status() == 200
+    _ = olga.delete("/stations/1/key")
+    expect upload(renewed, readings).status() == 401 and saved_kinds() == ""
+  })
+}
+
+test "a batch with bad times is refused whole, and doesn't block later ones" {
+  with_server(() => {
+    (_, station) = set_up()
+    minutes_after_nine = (9 * 60 + 6) * 60_000
+    expect upload(station, [(0, high), (minutes_after_nine, high)]).text_at("code") == "bad_clock"
+    expect upload(station, [(-(1 << 41), high)]).text_at("code") == "bad_clock"
+    expect upload(station, [(200, high), (0, high)]).text_at("code") == "out_of_order"
+    expect upload(station, [(0, high), (0, low)]).text_at("code") == "out_of_order"
+    expect upload(station, [(0, high), (minutes_after_nine - 120_000, high)]).int_at("accepted")
+      == 2
+  })
+}
