@@ -45,8 +45,12 @@ Docks is tables.Shared {
   fixed = ["station_id"]
 }
 
+pub type Events {}
+Events is tables.Shared { name = "event" }
+
 pub fn stations_for(_: Operator) -> sql.Writable<Stations, sql.Everyone> { Stations.rows() }
 pub fn docks_for(_: Operator) -> sql.Writable<Docks, sql.Everyone> { Docks.rows() }
 
 pub fn visible_stations(_: SignedIn<Text>) -> sql.Rows<Stations> { Stations.rows().read_only() }
 pub fn visible_docks(_: SignedIn<Text>) -> sql.Rows<Docks> { Docks.rows().read_only() }
+pub fn visible_events(_: SignedIn<Text>) -> sql.Rows<Events> { Events.rows().read_only() }

@@ -23,6 +23,7 @@ data DockView is Row {
   rule: Rule,
   state: State,
   last_sample_at: Moment?,
+  event_count: Int,
 }
 
 DockView is Json { writes_null = true }

@@ -15,6 +15,7 @@ import ./accounts
 import ./api_keys
 import ./database
 import ./docks
+import ./events
 import ./stations
 import ./uploads
 
@@ -27,6 +28,7 @@ fn add_routes(edit router: http.Router<Text>) {
   docks.add_routes(edit router)
   api_keys.add_routes(edit router)
   uploads.add_routes(edit router)
+  events.add_routes(edit router)
   router.health("/healthz", () => true)
 }
 
