@@ -2,6 +2,7 @@
 import server/api_keys_sql
 import server/db
 import server/db_group
+import server/db_rules
 import server/idempotency_sql
 import server/members_sql
 import server/session_sql
@@ -56,5 +57,17 @@ pub Migrations is db.Schema {
         create index event_by_batch on event (dock_id, batch, number)
         """,
     ),
+    // These refuse a bad write from any route, or from another program.
+    db_rules.on_insert(
+      "event_follows_the_last",
+      "event",
+      """
+        (new.number = 1 and new.kind <> 'unknown') or exists (
+          select 1 from event previous
+          where previous.dock_id = new.dock_id and previous.number = new.number - 1
+            and previous.kind <> new.kind and previous.at <= new.at)
+        """,
+    ),
+    db_rules.on_update("event_is_final", "event", "false"),
   ]
 }

@@ -1,3 +1,5 @@
+import tasks
+import server/db
 import server/scenarios { anonymous, kill, start }
 import server/test_db
 import ./main { add_station, high, issue_key, low, set_up, upload, with_server }
@@ -73,5 +75,67 @@ test "a batch with bad times is refused whole, and doesn't block later ones" {
     expect upload(station, [(0, high), (0, low)]).text_at("code") == "out_of_order"
     expect upload(station, [(0, high), (minutes_after_nine - 120_000, high)]).int_at("accepted")
       == 2
+  })
+}
+
+test "a batch that's sent several times at once counts once" {
+  with_server(() => {
+    (_, station) = set_up()
+    batch = [(0, high), (200, high), (300, low), (500, low)]
+    replies = simulate(only: [], () => tasks.map_index(4, _ => upload(station, batch)))
+    expect replies.map(reply => reply.int_at("new_events")).sorted() == [0, 0, 0, 2]
+    expect saved_kinds() == "attach detach"
+  })
+}
+
+test "overlapping batches that race give the events of the longest" {
+  with_server(() => {
+    (_, station) = set_up()
+    readings = [(0, high), (200, high), (300, low), (500, low), (600, high), (800, high)]
+    replies =
+      simulate(only: [], () => tasks.map_index(3, i => upload(station, readings[..2 * i + 2])))
+    expect replies.sum(reply => reply.int_at("accepted")) == 6
+    expect saved_kinds() == "attach detach attach"
+  })
+}
+
+test "whatever fails, a batch is saved whole or not at all, and a resend completes it" {
+  set_time_limit(5m)
+  with_server(() => {
+    (olga, station) = set_up()
+    batch = [(0, high), (200, high), (300, low), (500, low)]
+    first = simulate(() => upload(station, batch))
+    saved = (olga.get("/docks/1").text_at("state"), saved_kinds())
+    expect saved == ("detached", "attach detach")
+      or (saved == ("unknown", "") and first.end is not :status(200))
+
+    expect upload(station, batch).status() == 200
+    expect olga.get("/docks/1").text_at("state") == "detached" and saved_kinds() == "attach detach"
+  })
+}
+
+test "the database refuses an event that doesn't follow the last, or is edited" {
+  with_server(() => {
+    (_, station) = set_up()
+    _ = upload(station, [(0, high), (200, high)])
+    with db.Pool = db.new_pool(), db.Db = test_db.of_scene() {
+      expect add_event(2, "attach", 1s) fails error.Error { status: 500, .. }
+      expect add_event(3, "detach", 1s) fails error.Error { status: 500, .. }
+      expect add_event(2, "detach", 100ms) fails error.Error { status: 500, .. }
+      expect db.transaction(
+        tx => tx.execute("update event set kind = 'detach'")
+      ) fails error.Error { status: 500, .. }
+
+      add_event(2, "detach", 1s)
+    }
+
+    expect saved_kinds() == "attach detach"
+  })
+}
+
+fn add_event(number: Int, kind: Str, after: Duration) {
+  at = main.start_of_march() + after
+  db.transaction(tx => {
+    tx.execute("insert into event (dock_id, number, kind, at) values (1, {number}, {kind}, {at})")
   })
 }
