@@ -53,8 +53,16 @@ pub Migrations is db.Schema {
           batch bigserial,
           kind text not null,
           at timestamptz not null,
+          docked interval not null,
+          empty interval not null,
           primary key (dock_id, number));
-        create index event_by_batch on event (dock_id, batch, number)
+        create index event_by_batch on event (dock_id, batch, number);
+        create table latest_event (
+          dock_id bigint primary key references dock,
+          kind text not null,
+          at timestamptz not null,
+          docked interval not null,
+          empty interval not null)
         """,
     ),
     // These refuse a bad write from any route, or from another program.

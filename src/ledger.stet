@@ -7,23 +7,27 @@ import server/db_group
 import ./access { Uploader }
 import ./debounce { Contact, Event, Rule, Sample }
 import ./debounce_spec { History, after_batch, are_covered, remembers }
+import ./dock_time { Entry }
 
 data Dock is Row { station_id: Int, rule: Rule, contact: Contact, event_count: Int }
 
 // A dock's events are numbered from 1, with none missing.
-type Numbered = Map<Int, Event>
+type Numbered = Map<Int, Entry>
 
-fn Dock.number(edit self, events: [Event]) -> Numbered {
+// Gives each event its number and its totals, which carry on from the `latest` one's.
+fn Dock.number(edit self, edit latest: Entry?, events: [Event]) -> Numbered {
   claim @event_count == old @event_count + events.size and result.size == events.size
-  claim every i in 0..events.size { result.get(old @event_count + 1 + i) == events[i] }
+  claim every i in 0..events.size { result.get(old @event_count + 1 + i)?.event == events[i] }
 
   var numbered = Numbered()
   for done, event in events {
     invariant @event_count == old @event_count + done and numbered.size == done
     invariant every number, _ in numbered { number <= @event_count }
 
+    entry = dock_time.entry_after(latest, event)
+    latest = entry
     @event_count += 1
-    numbered[@event_count] = event
+    numbered[@event_count] = entry
   }
 
   numbered
@@ -31,43 +35,50 @@ fn Dock.number(edit self, events: [Event]) -> Numbered {
 
 pub data Receipt is Json { accepted: Int, ignored: Int, new_events: Int }
 
+data DockRows { dock: Dock? = none, latest: Entry? = none }
+
 // A dock can have millions of events, so an upload's group has only those that it adds.
-data Upload { dock: Dock? = none, new_events: Numbered = Map() }
+data Upload { stored: DockRows = DockRows {}, new_events: Numbered = Map() }
 
 fn Upload.apply(edit self, station_id: Int, samples: [Sample]) -> Receipt {
   // Another station's dock is refused, as if it didn't exist.
-  claim succeeds == (old @dock is some(dock) and dock.station_id == station_id)
+  claim succeeds == (old @stored.dock is some(dock) and dock.station_id == station_id)
 
   // What's saved is the state that the spec gives, with exactly the events that it adds.
   claim every before: History {
-    if succeeds and old @dock is some(dock) and remembers(dock.contact, dock.rule, before) {
+    if succeeds and old @stored.dock is some(dock) and remembers(dock.contact, dock.rule, before) {
       after = after_batch(before, dock.rule, samples)
       added = after.events[before.events.size..]
-      @dock is some(saved)
+      @stored.dock is some(saved)
         and remembers(saved.contact, saved.rule, after)
         and saved.event_count == dock.event_count + added.size
         and @new_events.size == added.size
-        and every i in 0..added.size { @new_events.get(dock.event_count + 1 + i) == added[i] }
+        and every i in 0..added.size {
+          @new_events.get(dock.event_count + 1 + i)?.event == added[i]
+        }
     }
   }
 
   // A resent batch saves nothing.
   claim if succeeds
-      and old @dock is some(dock)
+      and old @stored.dock is some(dock)
       and are_covered(samples, dock.contact.last_sample_at) {
-    @dock == dock and @new_events.is_empty()
+    @stored == old @stored and @new_events.is_empty()
   }
 
-  edit dock = @dock else fail error.not_found()
+  edit dock = @stored.dock else fail error.not_found()
   if dock.station_id != station_id { fail error.not_found() }
 
   accepted = samples.count(sample => dock.contact.is_new(sample))
   events = dock.contact.read_batch(dock.rule, samples)
-  @new_events = dock.number(events)
+  @new_events = dock.number(edit @stored.latest, events)
   Receipt { accepted, ignored: samples.size - accepted, new_events: events.size }
 }
 
-fn dock_table(edit dock: Dock?, edit tables: db_group.Tables) { tables.row("dock (id)", edit dock) }
+fn DockRows.tables(edit self, edit tables: db_group.Tables) {
+  tables.row("dock (id)", edit @dock)
+  tables.row("latest_event (dock_id)", edit @latest)
+}
 
 fn event_table(edit events: Numbered, edit tables: db_group.Tables) {
   tables.rows("event (dock_id, batch, number)", edit events)
@@ -84,7 +95,7 @@ pub fn save_batch(edit tx: Tx, by: Uploader, dock_id: Int, samples: [Sample]) ->
     edit tx,
     Upload {},
     (upload, groups) => {
-      groups.add(dock_key, edit upload.dock, dock_table, _ => true)
+      groups.add(dock_key, edit upload.stored, DockRows.tables, _ => true)
       groups.add(batch_key, edit upload.new_events, event_table, _ => true)
     },
     upload => upload.apply(by.station_id, samples),

@@ -136,6 +136,24 @@ test "the database refuses an event that doesn't follow the last, or is edited" 
 fn add_event(number: Int, kind: Str, after: Duration) {
   at = main.start_of_march() + after
   db.transaction(tx => {
-    tx.execute("insert into event (dock_id, number, kind, at) values (1, {number}, {kind}, {at})")
+    tx.execute("""
+      insert into event (dock_id, number, kind, at, docked, empty)
+      values (1, {number}, {kind}, {at}, '0', '0')
+      """)
+  })
+}
+
+test "each event is saved with the time that the dock had been docked and empty" {
+  with_server(() => {
+    (_, station) = set_up()
+    _ = upload(station, [(0, high), (200, high), (300, low), (500, low)])
+    _ = upload(station, [(900, low), (5000, high), (5200, high)])
+    totals = test_db.rows("select docked || ' ' || empty from event order by number")
+    expect totals.map(row => row[0] else "null") == [
+      "00:00:00 00:00:00",
+      "00:00:00.3 00:00:00",
+      "00:00:00.3 00:00:00.4",
+      "00:00:00.3 00:00:00.4",
+    ]
   })
 }
