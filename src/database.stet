@@ -77,5 +77,6 @@ pub Migrations is db.Schema {
         """,
     ),
     db_rules.on_update("event_is_final", "event", "false"),
+    db.step("index_event_by_time", "create index event_by_time on event (dock_id, at, number)"),
   ]
 }

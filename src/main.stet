@@ -16,6 +16,7 @@ import ./api_keys
 import ./database
 import ./docks
 import ./events
+import ./monthly_sheet
 import ./stations
 import ./uploads
 
@@ -29,6 +30,7 @@ fn add_routes(edit router: http.Router<Text>) {
   api_keys.add_routes(edit router)
   uploads.add_routes(edit router)
   events.add_routes(edit router)
+  monthly_sheet.add_routes(edit router)
   router.health("/healthz", () => true)
 }
 

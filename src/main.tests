@@ -1,5 +1,6 @@
 // Scenes run the real server beside an empty database, on a simulated network and clock. The other
 // files' scenes start it with these helpers.
+import csv
 import json
 import time
 import server/db { Schema }
@@ -59,4 +60,9 @@ pub fn start_of_march() -> Moment {
 pub fn upload(station: TestClient, readings: [(Int, Int)], dock_id: Int = 1) -> Reply {
   samples = readings.map(((ms, mv)) => Sample { at: start_of_march() + Duration.from_ms(ms), mv })
   station.post("/docks/{dock_id}/samples", json.object().put("samples", samples).finish())
+}
+
+// A month's sheet without its header, as lines of cells that are joined by " | ".
+pub fn sheet_rows(viewer: TestClient, month: Str) -> List<Text> {
+  csv.rows(viewer.get("/dock-time/{month}").body, ',')[1..].map(cells => cells.join(" | "))
 }

@@ -1,0 +1,71 @@
+import server/scenarios { anonymous }
+import ./main {
+  add_station, high, low, operator, set_up, sheet_rows, try_add_dock, upload, with_server,
+}
+
+with scenarios
+
+const hour = 3_600_000
+const day = 24 * hour
+
+// Forty days may pass between samples.
+const patient_rule: Str = `{"high_mv":3000,"low_mv":1000,"hold_ms":0,"max_gap_ms":3456000000}`
+
+test "the sheet counts neither a gap nor the time since the last sample" {
+  with_server(() => {
+    (olga, station) = set_up()
+    _ = upload(station, [(0, high), (200, high), (600, high)])
+    _ = upload(station, [(hour, high), (hour + 200, high), (hour + 300, low), (hour + 750, low)])
+    _ = upload(station, [(hour + 1000, low)])
+    expect sheet_rows(olga, "2027-03") == ["1 | Bay 1 | A | 0.95 | 0.25 | 2678398.8"]
+    expect sheet_rows(olga, "2027-04") == ["1 | Bay 1 | A | 0 | 0 | 2592000"]
+  })
+}
+
+test "a stay is split among its months, including one with no event" {
+  with_server(() => {
+    (olga, station) = set_up(patient_rule)
+    _ = upload(station, [(-29 * day, high), (-day, high), (hour, low), (3 * hour, low)])
+    expect sheet_rows(olga, "2026-12") == ["1 | Bay 1 | A | 0 | 0 | 2678400"]
+    expect sheet_rows(olga, "2027-01") == ["1 | Bay 1 | A | 86400 | 0 | 2592000"]
+    expect sheet_rows(olga, "2027-02") == ["1 | Bay 1 | A | 2419200 | 0 | 0"]
+    expect sheet_rows(olga, "2027-03") == ["1 | Bay 1 | A | 3600 | 7200 | 2667600"]
+  })
+}
+
+test "of two events at one time, the later one decides" {
+  with_server(() => {
+    (olga, station) = set_up(patient_rule)
+
+    // The attach and the unknown are both on January 10.
+    _ = upload(station, [(-50 * day, high), (hour, low)])
+    expect sheet_rows(olga, "2027-01") == ["1 | Bay 1 | A | 0 | 0 | 2678400"]
+  })
+}
+
+test "every dock has a row, and no name can run as a formula" {
+  with_server(() => {
+    olga = operator()
+    _ = try_add_dock(olga, add_station(olga, "Zone, \"west\""), "A")
+    _ = try_add_dock(olga, add_station(olga, "Bay"), "=1+1")
+    expect sheet_rows(olga, "2027-02")
+      == ["2 | Bay | '=1+1 | 0 | 0 | 2419200", "1 | Zone, \"west\" | A | 0 | 0 | 2419200"]
+
+    sheet = olga.get("/dock-time/2027-02")
+    expect sheet.header("content-disposition").contains("dock-time-2027-02.csv")
+    expect sheet.contains("dock_id,station,dock,docked_seconds,empty_seconds,unknown_seconds")
+  })
+}
+
+test "any real month has a sheet, for those who are signed in" {
+  with_server(() => {
+    (olga, station) = set_up()
+    for month in ["0000-01", "9999-12"] {
+      expect sheet_rows(olga, month) == ["1 | Bay 1 | A | 0 | 0 | 2678400"]
+    }
+
+    expect olga.get("/dock-time/2027-13").status() == 404
+    expect anonymous().get("/dock-time/2027-03").status() == 401
+    expect station.get("/dock-time/2027-03").status() == 401
+  })
+}
