@@ -15,3 +15,6 @@
 5. A resent batch adds no events and no dock time.
 6. A dock's state and its events are saved together or not at all.
 7. A station's key can only upload, and only for that station's own docks.
+
+## Other rules
+- A new rule applies from the next sample. It keeps the dock's state and past events, and starts any hold again. Sending the rule that a dock already has changes nothing.

@@ -7,10 +7,12 @@ import server/http { Created, SignedIn }
 import server/verbs { Verbs }
 import ./access { Operator }
 import ./debounce { Rule, State }
+import ./ledger
 import ./stations { Name, Paging, Station }
 
 pub fn add_routes(edit router: http.Router<Text>) {
   router.change("POST /stations/:station_id/docks", add_dock)
+  router.change("PUT /docks/:id/rule", set_rule)
   router.read("GET /docks", list_docks)
   router.query("GET /docks/:id", show_dock)
 }
@@ -41,6 +43,11 @@ fn add_dock(operator: Operator, edit tx: Tx, station_id: Int, new: NewDock) -> C
       """)
       else fail error.conflict("The station has another dock with that name.", code: "name_taken")
   )
+}
+
+fn set_rule(operator: Operator, edit tx: Tx, id: Int, rule: Rule) -> DockView {
+  ledger.save_rule(edit tx, operator, id, rule)
+  show_dock(operator.caller, edit tx, id)
 }
 
 fn list_docks(viewer: SignedIn<Text>, paging: Paging) -> Page<DockView> {

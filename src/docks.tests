@@ -1,5 +1,5 @@
 import server/scenarios { anonymous }
-import ./main { add_station, operator, try_add_dock, usual_rule, with_server }
+import ./main { add_station, high, operator, set_up, try_add_dock, upload, usual_rule, with_server }
 
 with scenarios
 
@@ -34,5 +34,24 @@ test "a rule that makes no sense is refused" {
     for (good, bad) in [("1000", "3000"), ("1000", "3001"), ("200", "-1"), ("500", "0")] {
       expect try_add_dock(olga, station_id, "A", usual_rule.replace(good, bad)).status() == 400
     }
+  })
+}
+
+test "a new rule keeps the state, and starts any hold again" {
+  with_server(() => {
+    (olga, station) = set_up()
+    _ = upload(station, [(0, high), (200, high), (300, 900)])
+    stricter = usual_rule.replace("1000", "500")
+    changed = olga.put("/docks/1/rule", stricter)
+    expect changed.json_at("rule") == stricter and changed.text_at("state") == "attached"
+    expect upload(station, [(400, 100), (500, 100)]).int_at("new_events") == 0
+
+    // Sending the same rule again changes nothing.
+    expect olga.put("/docks/1/rule", stricter).status() == 200
+    expect upload(station, [(600, 100)]).int_at("new_events") == 1
+
+    expect olga.put("/docks/1/rule", usual_rule.replace("1000", "3000")).status() == 400
+    expect olga.put("/docks/2/rule", stricter).status() == 404
+    expect station.put("/docks/1/rule", stricter).status() == 401
   })
 }

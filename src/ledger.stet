@@ -4,7 +4,7 @@ import json { Json }
 import sql { Row }
 import server/db { Tx }
 import server/db_group
-import ./access { Uploader }
+import ./access { Operator, Uploader }
 import ./debounce { Contact, Event, Rule, Sample }
 import ./debounce_spec { History, after_batch, are_covered, remembers }
 import ./dock_time { Entry }
@@ -31,6 +31,22 @@ fn Dock.number(edit self, edit latest: Entry?, events: [Event]) -> Numbered {
   }
 
   numbered
+}
+
+// A hold that began under other thresholds can't count toward the new ones.
+fn Dock.set_rule(edit self, rule: Rule) {
+  claim @rule == rule and @event_count == old @event_count
+  claim @contact.state == old @contact.state
+    and @contact.last_sample_at == old @contact.last_sample_at
+  claim if rule == old @rule {
+    self == old self
+  } else {
+    @contact.high_since is none and @contact.low_since is none
+  }
+
+  if rule == @rule { return }
+  @rule = rule
+  @contact.drop_holds()
 }
 
 pub data Receipt is Json { accepted: Int, ignored: Int, new_events: Int }
@@ -102,4 +118,19 @@ pub fn save_batch(edit tx: Tx, by: Uploader, dock_id: Int, samples: [Sample]) ->
   )
 
   receipt
+}
+
+pub fn save_rule(edit tx: Tx, _: Operator, dock_id: Int, rule: Rule) {
+  key = db_group.key(["{dock_id}"])
+  _ = db_group.update(
+    edit tx,
+    key,
+    DockRows {},
+    DockRows.tables,
+    _ => true,
+    rows => {
+      edit dock = rows.dock else fail error.not_found()
+      dock.set_rule(rule)
+    },
+  )
 }
