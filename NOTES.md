@@ -3,6 +3,7 @@
 ## Open questions about the spec
 - **Does a dock that comes out of unknown get an event?** Yes. Once the voltage has held for the hold time, it gets an attach or a detach with that time, even if it was in the same state before the gap. So an attach after an unknown means "seen docked", and needn't mean that someone put a scanner in just then.
 - **What about a batch that was really lost, and is resent after a later one?** A sample that's no newer than the dock's newest is ignored, since events that have been shown are never rewritten. The hole stays a hole. A station that sends its batches oldest first loses nothing.
+- **Is a dock unknown as soon as its station goes quiet?** No. The station may still send samples that it has kept, so a gap is only recorded when the sample after it arrives. Until then the dock shows its last state with `is_silent`, and earns no dock time.
 - **Is a voltage exactly on a threshold past it?** No. It counts as between the thresholds.
 - **Which scanner was it?** Samples don't say, so events and dock time belong to the dock.
 - **Whose month is it?** Months are in UTC, since the spec names no time zone.

@@ -18,7 +18,7 @@ pub fn add_routes(edit router: http.Router<Text>) {
 }
 
 // `state` is as of `last_sample_at`.
-data DockView is Row {
+data DockView {
   id: Int,
   station_id: Int,
   name: Text,
@@ -26,23 +26,35 @@ data DockView is Row {
   state: State,
   last_sample_at: Moment?,
   event_count: Int,
+  is_silent: Bool = false,
 }
 
+DockView is Row { skip is_silent }
 DockView is Json { writes_null = true }
+
+// A sample takes a while to arrive, since it waits for the rest of its batch.
+const upload_delay = 5m
+
+// Silence isn't saved as a gap, because the station may still send the samples that it has kept.
+fn DockView.note_silence(edit self, now: Moment) {
+  @is_silent = @last_sample_at is not some(last) or @rule.is_gap(last, now - upload_delay)
+}
 
 data NewDock is Json { name: Name, rule: Rule }
 
 fn add_dock(operator: Operator, edit tx: Tx, station_id: Int, new: NewDock) -> Created<DockView> {
   station = error.found(tx.find<Station>(access.stations_for(operator), station_id))
   rule = new.rule
-  Created(
-    tx.execute_one<DockView>("""
-      insert into {access.docks_for(operator)} (station_id, name, high_mv, low_mv, hold_ms, max_gap_ms)
-      values ({station.id}, {new.name}, {rule.high_mv}, {rule.low_mv}, {rule.hold_ms}, {rule.max_gap_ms})
-      on conflict (station_id, name) do nothing returning *
-      """)
-      else fail error.conflict("The station has another dock with that name.", code: "name_taken")
-  )
+  id = tx.execute_one<Int>("""
+    insert into {access.docks_for(operator)}
+      (station_id, name, high_mv, low_mv, hold_ms, max_gap_ms)
+    values
+      ({station.id}, {new.name}, {rule.high_mv}, {rule.low_mv}, {rule.hold_ms}, {rule.max_gap_ms})
+    on conflict (station_id, name) do nothing returning id
+    """)
+    else fail error.conflict("The station has another dock with that name.", code: "name_taken")
+
+  Created(show_dock(operator.caller, edit tx, id))
 }
 
 fn set_rule(operator: Operator, edit tx: Tx, id: Int, rule: Rule) -> DockView {
@@ -51,9 +63,14 @@ fn set_rule(operator: Operator, edit tx: Tx, id: Int, rule: Rule) -> DockView {
 }
 
 fn list_docks(viewer: SignedIn<Text>, paging: Paging) -> Page<DockView> {
-  db.page<DockView>(access.visible_docks(viewer), "id", paging.page())
+  var page = db.page<DockView>(access.visible_docks(viewer), "id", paging.page())
+  for edit dock in page.items { dock.note_silence(Clock.now()) }
+
+  page
 }
 
 fn show_dock(viewer: SignedIn<Text>, edit tx: Tx, id: Int) -> DockView {
-  error.found(tx.find<DockView>(access.visible_docks(viewer), id))
+  var dock = error.found(tx.find<DockView>(access.visible_docks(viewer), id))
+  dock.note_silence(Clock.now())
+  dock
 }

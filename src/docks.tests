@@ -1,4 +1,4 @@
-import server/scenarios { anonymous }
+import server/scenarios { anonymous, wait }
 import ./main { add_station, high, operator, set_up, try_add_dock, upload, usual_rule, with_server }
 
 with scenarios
@@ -53,5 +53,25 @@ test "a new rule keeps the state, and starts any hold again" {
     expect olga.put("/docks/1/rule", usual_rule.replace("1000", "3000")).status() == 400
     expect olga.put("/docks/2/rule", stricter).status() == 404
     expect station.put("/docks/1/rule", stricter).status() == 401
+  })
+}
+
+test "a quiet dock is shown as silent, and the samples that its station kept still count" {
+  with_server(() => {
+    (olga, station) = set_up()
+    expect olga.get("/docks/1").json_at("is_silent") == "true"
+
+    nine = 9 * 3_600_000
+    _ = upload(station, [(nine, high), (nine + 200, high)])
+    wait(4m)
+    expect olga.get("/docks/1").json_at("is_silent") == "false"
+    wait(2m)
+    dock = olga.get("/docks")
+    expect dock.json_at("items.0.is_silent") == "true"
+      and dock.text_at("items.0.state") == "attached"
+
+    _ = upload(station, List.filled_by(720, i => (nine + 500 + i * 500, high)))
+    expect olga.get("/docks/1").json_at("is_silent") == "false"
+    expect olga.get("/docks/1").int_at("event_count") == 1
   })
 }
