@@ -17,6 +17,9 @@ pub const accounts: members_sql.Accounts = members_sql.Accounts {}
 pub const operator_role = 1
 pub type Operator = verbs.HasRole<Text, operator_role>
 
+// The routes that only read also take a dashboard's key, which has no role.
+pub const for_viewers: http.Options = http.Options { caller_kinds: ["_", "key"] }
+
 pub fn sign_in(request: http.SignInRequest) -> auth.SignIn<Text> {
   by_key = api_keys_sql.by_api_key(request.bearer(), members_sql.account_of)
   if by_key is not :unknown { return by_key }

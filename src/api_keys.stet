@@ -12,8 +12,13 @@ import ./access { Operator, accounts }
 import ./stations { Station }
 
 pub fn add_routes(edit router: http.Router<Text>) {
-  router.with(members.slow, group => group.write("POST /stations/:id/key", issue_station_key))
+  router.with(members.slow, group => {
+    group.write("POST /stations/:id/key", issue_station_key)
+    group.write("POST /dashboard/key", issue_dashboard_key)
+  })
+
   router.change("DELETE /stations/:id/key", revoke_station_key)
+  router.change("DELETE /dashboard/key", revoke_dashboard_key)
 }
 
 // A key outlasts the session that issues it, so a stolen session mustn't be enough.
@@ -37,6 +42,24 @@ fn revoke_station_key(operator: Operator, edit tx: Tx, id: Int) {
   // The lock keeps two requests from each leaving a key.
   station = error.found(tx.find_for_update<Station>(access.stations_for(operator), id))
   api_keys_sql.revoke_device_keys(edit tx, "{station.id}")
+}
+
+// This lets a dashboard read without holding an operator's password. Each operator has one.
+fn issue_dashboard_key(
+  operator: Operator,
+  request: Request,
+  confirmation: Confirmation,
+) -> Response {
+  members.confirm_caller(request, operator.caller, confirmation.password, accounts)
+  db.transaction(tx => {
+    revoke_dashboard_key(operator, edit tx)
+    issue(operator, edit tx, "dashboard", :member)
+  })
+}
+
+fn revoke_dashboard_key(operator: Operator, edit tx: Tx) {
+  tx.lock(operator.caller.owner())
+  api_keys_sql.revoke_member_keys(edit tx, operator.caller.id)
 }
 
 fn issue(operator: Operator, edit tx: Tx, label: Str, rights: api_keys_sql.Rights) -> Response {

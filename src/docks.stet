@@ -13,8 +13,10 @@ import ./stations { Name, Paging, Station }
 pub fn add_routes(edit router: http.Router<Text>) {
   router.change("POST /stations/:station_id/docks", add_dock)
   router.change("PUT /docks/:id/rule", set_rule)
-  router.read("GET /docks", list_docks)
-  router.query("GET /docks/:id", show_dock)
+  router.with(access.for_viewers, group => {
+    group.read("GET /docks", list_docks)
+    group.query("GET /docks/:id", show_dock)
+  })
 }
 
 // `state` is as of `last_sample_at`.

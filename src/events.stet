@@ -9,7 +9,7 @@ import ./access
 import ./debounce { Kind }
 
 pub fn add_routes(edit router: http.Router<Text>) {
-  router.query("GET /docks/:id/events", list_events)
+  router.with(access.for_viewers, group => group.query("GET /docks/:id/events", list_events))
 }
 
 type EventNumber = Int where it >= 0

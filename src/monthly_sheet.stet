@@ -10,7 +10,7 @@ import ./access
 import ./dock_time { Entry, Totals }
 
 pub fn add_routes(edit router: http.Router<Text>) {
-  router.query("GET /dock-time/:month", download)
+  router.with(access.for_viewers, group => group.query("GET /dock-time/:month", download))
 }
 
 data Dock is Row { id: Int, station: Text, name: Text, last_sample_at: Moment? }

@@ -10,7 +10,7 @@ import ./access { Operator }
 
 pub fn add_routes(edit router: http.Router<Text>) {
   router.change("POST /stations", add_station)
-  router.read("GET /stations", list_stations)
+  router.with(access.for_viewers, group => group.read("GET /stations", list_stations))
 }
 
 pub type Name = Text where 1 <= it.char_count() <= 100
