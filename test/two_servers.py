@@ -1,0 +1,131 @@
+#!/usr/bin/env python3
+"""Runs two copies of the built server on one database, with the largest batches and racing resends."""
+import csv
+import io
+import json
+import os
+import subprocess
+import time
+import urllib.error
+import urllib.request
+from concurrent.futures import ThreadPoolExecutor
+from datetime import datetime, timedelta, timezone
+
+PORTS = [int(os.environ["PORT"]), int(os.environ["PORT"]) + 1]
+LOGIN = {"name": "olga", "password": "a password for this script"}
+START = datetime(2024, 2, 1, tzinfo=timezone.utc)
+MAX_SAMPLES = 10_000
+HIGH, LOW = 5000, 0
+
+
+def call(method, path, token=None, body=None, copy=0):
+    request = urllib.request.Request(f"http://127.0.0.1:{PORTS[copy]}{path}", method=method)
+    if token:
+        request.add_header("authorization", f"Bearer {token}")
+    if body is not None:
+        request.add_header("content-type", "application/json")
+        request.data = json.dumps(body).encode()
+    try:
+        with urllib.request.urlopen(request, timeout=60) as reply:
+            return reply.status, reply.read().decode("utf-8-sig")
+    except urllib.error.HTTPError as refusal:
+        return refusal.code, refusal.read().decode()
+
+
+def json_of(*args, **options):
+    status, text = call(*args, **options)
+    assert status in (200, 201), (args[:2], status, text)
+    return json.loads(text)
+
+
+def wait_until_ready(copy):
+    for _ in range(300):
+        try:
+            if call("GET", "/healthz", copy=copy)[0] == 200:
+                return
+        except OSError:
+            pass
+        time.sleep(0.1)
+    raise AssertionError("the server didn't start")
+
+
+def add_dock(operator, name, hold_ms, max_gap_ms):
+    """Adds a station with one dock, and returns the dock's id and the station's key."""
+    station = json_of("POST", "/stations", operator, {"name": name})["id"]
+    rule = {"high_mv": 3000, "low_mv": 1000, "hold_ms": hold_ms, "max_gap_ms": max_gap_ms}
+    dock = json_of("POST", f"/stations/{station}/docks", operator, {"name": "A", "rule": rule})
+    key = json_of("POST", f"/stations/{station}/key", operator, {"password": LOGIN["password"]})
+    return dock["id"], key["key"]
+
+
+def batch_of(seconds, voltage_at):
+    times = [(second, START + timedelta(seconds=second)) for second in seconds]
+    return {"samples": [{"at": at.isoformat(), "mv": voltage_at(second)} for second, at in times]}
+
+
+def kinds_of(operator, dock):
+    events, has_more = [], True
+    while has_more:
+        page = json_of("GET", f"/docks/{dock}/events?after={len(events)}", operator)
+        events += page["items"]
+        has_more = page["has_more"]
+    assert [event["number"] for event in events] == list(range(1, len(events) + 1))
+    return [event["kind"] for event in events]
+
+
+def check_largest_batch(operator):
+    # Every sample follows a gap and needs no hold, which gives the most events that a batch can.
+    dock, key = add_dock(operator, "largest", hold_ms=0, max_gap_ms=1)
+    path = f"/docks/{dock}/samples"
+    assert call("POST", path, key, batch_of(range(MAX_SAMPLES + 1), lambda _: HIGH))[0] == 400
+
+    batch = batch_of(range(MAX_SAMPLES), lambda _: HIGH)
+    began = time.monotonic()
+    assert json_of("POST", path, key, batch)["new_events"] == 2 * MAX_SAMPLES - 1
+    print(f"the largest batch took {time.monotonic() - began:.2f} s")
+    assert json_of("POST", path, key, batch, copy=1)["new_events"] == 0
+    assert kinds_of(operator, dock) == (["attach", "unknown"] * MAX_SAMPLES)[:-1]
+
+
+def check_racing_resends(operator):
+    docks = [add_dock(operator, f"racing {n}", hold_ms=2000, max_gap_ms=1000) for n in range(8)]
+
+    # Each minute, the scanner is in for 40 seconds and out for 20.
+    def send_all(dock, key, copy):
+        batches = [
+            batch_of(range(60 * minute, 60 * minute + 60), lambda s: HIGH if s % 60 < 40 else LOW)
+            for minute in range(50)
+        ]
+        receipts = [json_of("POST", f"/docks/{dock}/samples", key, b, copy=copy) for b in batches]
+        return sum(receipt["accepted"] for receipt in receipts)
+
+    senders = [(dock, key, copy) for dock, key in docks for copy in (0, 1, 0)]
+    began = time.monotonic()
+    with ThreadPoolExecutor(len(senders)) as pool:
+        assert sum(pool.map(lambda sender: send_all(*sender), senders)) == len(docks) * 3000
+    print(f"{len(senders) * 50} racing batches took {time.monotonic() - began:.2f} s")
+
+    sheet = csv.DictReader(io.StringIO(call("GET", "/dock-time/2024-02", operator)[1]))
+    rows = {int(row["dock_id"]): row for row in sheet}
+    for dock, _ in docks:
+        assert kinds_of(operator, dock) == ["attach", "detach"] * 50
+        assert (rows[dock]["docked_seconds"], rows[dock]["empty_seconds"]) == ("2000", "997")
+
+
+servers = []
+try:
+    for copy, port in enumerate(PORTS):
+        settings = {"PORT": str(port), "ADMIN_NAME": "olga", "ADMIN_PASSWORD": LOGIN["password"]}
+        with open(f"server{copy}.log", "w") as log:
+            program = [os.environ["PROGRAM"]]
+            servers.append(subprocess.Popen(program, env=os.environ | settings, stderr=log))
+        wait_until_ready(copy)
+
+    token = json_of("POST", "/login", body=LOGIN)["token"]
+    check_largest_batch(token)
+    check_racing_resends(token)
+finally:
+    for server in servers:
+        server.terminate()
+    for server in servers:
+        server.wait()
