@@ -65,17 +65,8 @@ pub Migrations is db.Schema {
           empty interval not null)
         """,
     ),
-    // These refuse a bad write from any route, or from another program.
-    db_rules.on_insert(
-      "event_follows_the_last",
-      "event",
-      """
-        (new.number = 1 and new.kind <> 'unknown') or exists (
-          select 1 from event previous
-          where previous.dock_id = new.dock_id and previous.number = new.number - 1
-            and previous.kind <> new.kind and previous.at <= new.at)
-        """,
-    ),
+    // Don't add a rule that looks up another event for each new one. Postgres may do that by the
+    // wrong index, and a large batch then takes minutes to commit.
     db_rules.on_update("event_is_final", "event", "false"),
     db.step("index_event_by_time", "create index event_by_time on event (dock_id, at, number)"),
   ]

@@ -18,11 +18,13 @@ type Numbered = Map<Int, Entry>
 fn Dock.number(edit self, edit latest: Entry?, events: [Event]) -> Numbered {
   claim @event_count == old @event_count + events.size and result.size == events.size
   claim every i in 0..events.size { result.get(old @event_count + 1 + i)?.event == events[i] }
+  claim if events.last() is some(last) { latest?.event == last } else { latest == old latest }
 
   var numbered = Numbered()
   for done, event in events {
     invariant @event_count == old @event_count + done and numbered.size == done
     invariant every number, _ in numbered { number <= @event_count }
+    invariant if done > 0 { latest?.event == events[done - 1] } else { latest == old latest }
 
     entry = dock_time.entry_after(latest, event)
     latest = entry
@@ -53,6 +55,16 @@ pub data Receipt is Json { accepted: Int, ignored: Int, new_events: Int }
 
 data DockRows { dock: Dock? = none, latest: Entry? = none }
 
+// The state is the one that the last event gave. Each batch's events follow on from that state, so
+// this is what keeps them alternating and in order from one batch to the next.
+fn DockRows.agree(self) -> Bool {
+  dock = @dock else return @latest is none
+  latest = @latest else return dock.contact.state == :unknown
+  dock.contact.state == latest.event.kind.state
+    and dock.contact.last_sample_at is some(last)
+    and latest.event.at <= last
+}
+
 // A dock can have millions of events, so an upload's group has only those that it adds.
 data Upload { stored: DockRows = DockRows {}, new_events: Numbered = Map() }
 
@@ -74,6 +86,8 @@ fn Upload.apply(edit self, station_id: Int, samples: [Sample]) -> Receipt {
         }
     }
   }
+
+  claim if succeeds and (old @stored).agree() { @stored.agree() }
 
   // A resent batch saves nothing.
   claim if succeeds
@@ -111,7 +125,7 @@ pub fn save_batch(edit tx: Tx, by: Uploader, dock_id: Int, samples: [Sample]) ->
     edit tx,
     Upload {},
     (upload, groups) => {
-      groups.add(dock_key, edit upload.stored, DockRows.tables, _ => true)
+      groups.add(dock_key, edit upload.stored, DockRows.tables, DockRows.agree)
       groups.add(batch_key, edit upload.new_events, event_table, _ => true)
     },
     upload => upload.apply(by.station_id, samples),
@@ -122,15 +136,8 @@ pub fn save_batch(edit tx: Tx, by: Uploader, dock_id: Int, samples: [Sample]) ->
 
 pub fn save_rule(edit tx: Tx, _: Operator, dock_id: Int, rule: Rule) {
   key = db_group.key(["{dock_id}"])
-  _ = db_group.update(
-    edit tx,
-    key,
-    DockRows {},
-    DockRows.tables,
-    _ => true,
-    rows => {
-      edit dock = rows.dock else fail error.not_found()
-      dock.set_rule(rule)
-    },
-  )
+  _ = db_group.update(edit tx, key, DockRows {}, DockRows.tables, DockRows.agree, rows => {
+    edit dock = rows.dock else fail error.not_found()
+    dock.set_rule(rule)
+  })
 }

@@ -1,3 +1,4 @@
+import sql
 import tasks
 import server/db
 import server/scenarios { anonymous, kill, start }
@@ -114,32 +115,31 @@ test "whatever fails, a batch is saved whole or not at all, and a resend complet
   })
 }
 
-test "the database refuses an event that doesn't follow the last, or is edited" {
+fn as_another_program(statement: sql.Statement) {
+  with db.Pool = db.new_pool(), db.Db = test_db.of_scene() {
+    db.transaction(tx => tx.execute(statement))
+  }
+}
+
+test "the database refuses to edit an event" {
   with_server(() => {
     (_, station) = set_up()
     _ = upload(station, [(0, high), (200, high)])
-    with db.Pool = db.new_pool(), db.Db = test_db.of_scene() {
-      expect add_event(2, "attach", 1s) fails error.Error { status: 500, .. }
-      expect add_event(3, "detach", 1s) fails error.Error { status: 500, .. }
-      expect add_event(2, "detach", 100ms) fails error.Error { status: 500, .. }
-      expect db.transaction(
-        tx => tx.execute("update event set kind = 'detach'")
-      ) fails error.Error { status: 500, .. }
-
-      add_event(2, "detach", 1s)
+    expect as_another_program("update event set kind = 'detach'") fails error.Error {
+      status: 500,
+      ..,
     }
 
-    expect saved_kinds() == "attach detach"
+    expect saved_kinds() == "attach"
   })
 }
 
-fn add_event(number: Int, kind: Str, after: Duration) {
-  at = main.start_of_march() + after
-  db.transaction(tx => {
-    tx.execute("""
-      insert into event (dock_id, number, kind, at, docked, empty)
-      values (1, {number}, {kind}, {at}, '0', '0')
-      """)
+test "an upload isn't saved if it leaves a dock's state at odds with its last event" {
+  with_server(() => {
+    (_, station) = set_up()
+    _ = upload(station, [(0, high), (200, high)])
+    as_another_program("update dock set state = 'detached'")
+    expect upload(station, [(300, low)]).status() == 500
   })
 }
 

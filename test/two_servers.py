@@ -79,12 +79,15 @@ def check_largest_batch(operator):
     path = f"/docks/{dock}/samples"
     assert call("POST", path, key, batch_of(range(MAX_SAMPLES + 1), lambda _: HIGH))[0] == 400
 
-    batch = batch_of(range(MAX_SAMPLES), lambda _: HIGH)
-    began = time.monotonic()
-    assert json_of("POST", path, key, batch)["new_events"] == 2 * MAX_SAMPLES - 1
-    print(f"the largest batch took {time.monotonic() - began:.2f} s")
+    # There are several, since a lookup that slows as events pile up once made the fourth time out.
+    for n in range(5):
+        batch = batch_of(range(n * MAX_SAMPLES, (n + 1) * MAX_SAMPLES), lambda _: HIGH)
+        began = time.monotonic()
+        assert json_of("POST", path, key, batch)["accepted"] == MAX_SAMPLES
+        print(f"the largest batch took {time.monotonic() - began:.2f} s")
+
     assert json_of("POST", path, key, batch, copy=1)["new_events"] == 0
-    assert kinds_of(operator, dock) == (["attach", "unknown"] * MAX_SAMPLES)[:-1]
+    assert kinds_of(operator, dock) == (["attach", "unknown"] * 5 * MAX_SAMPLES)[:-1]
 
 
 def check_racing_resends(operator):
