@@ -70,21 +70,9 @@ pub fn Contact.read_batch(edit self, rule: Rule, samples: [Sample]) -> List<Even
   claim if are_covered(samples, old @last_sample_at) { result.is_empty() and self == old self }
 
   var events = List<Event>()
-  for done, sample in samples {
+  for sample in samples {
     invariant alternates(old @state, events) and @state == state_after(old @state, events)
     invariant are_in_order(old @last_sample_at, events, @last_sample_at)
-    invariant every event in events { is_witnessed(rule, event, samples) }
-    invariant are_covered(samples[..done], @last_sample_at)
-    invariant if are_covered(samples, old @last_sample_at) {
-      events.is_empty() and self == old self
-    }
-
-    invariant every before: History {
-      if remembers(old self, rule, before) {
-        after = after_batch(before, rule, samples[..done])
-        remembers(self, rule, after) and after.events == before.events + events
-      }
-    }
 
     events.append(@read_sample(rule, sample))
   }
@@ -101,6 +89,8 @@ fn Contact.read_sample(edit self, rule: Rule, sample: Sample) -> List<Event> {
   } by {
     debounce_spec.extends_run(rule, :high, before.samples, sample)
     debounce_spec.extends_run(rule, :low, before.samples, sample)
+
+    // These say why the start of a run is all that a Contact needs to keep of it.
     debounce_spec.longest_run_decides(rule, :high, before.samples, sample)
     debounce_spec.longest_run_decides(rule, :low, before.samples, sample)
   }

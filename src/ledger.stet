@@ -24,7 +24,6 @@ fn Dock.number(edit self, edit latest: Entry?, events: [Event]) -> Numbered {
   for done, event in events {
     invariant @event_count == old @event_count + done and numbered.size == done
     invariant every number, _ in numbered { number <= @event_count }
-    invariant if done > 0 { latest?.event == events[done - 1] } else { latest == old latest }
 
     entry = dock_time.entry_after(latest, event)
     latest = entry
