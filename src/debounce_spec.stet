@@ -108,6 +108,11 @@ pub spec fn are_covered(samples: [Sample], last_sample_at: Moment?) -> Bool {
   every sample in samples { is_no_later(sample.at, last_sample_at) }
 }
 
+// Each sample is later than the one before it.
+pub spec fn is_rising(samples: [Sample]) -> Bool {
+  every i in 1..samples.size { samples[i - 1].at < samples[i].at }
+}
+
 // ## How a Contact stands for a History
 
 // The position at which the last run of samples past the threshold begins, or their count if the

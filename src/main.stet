@@ -16,9 +16,15 @@ import ./api_keys
 import ./database
 import ./docks
 import ./events
+import ./ledger
 import ./monthly_sheet
 import ./stations
 import ./uploads
+
+// No route saves a batch unless its times have passed the check, against the server's own clock.
+claim before ledger.save_batch(_, _, _, samples) {
+  any Clock.now() returned now { uploads.check_times(samples, now) returned _ }
+}
 
 fn add_routes(edit router: http.Router<Text>) {
   // Every write is safe to repeat without an idempotency key, since names are unique, a new API key

@@ -6,6 +6,7 @@ import server/http { SignedIn }
 import server/verbs { Verbs }
 import ./access
 import ./debounce { Sample }
+import ./debounce_spec { is_rising }
 import ./ledger { Receipt }
 
 pub fn add_routes(edit router: http.Router<Text>) {
@@ -21,9 +22,10 @@ data Batch is Json { samples: Samples }
 const max_clock_lead = 5m
 
 fn check_times(samples: [Sample], now: Moment) {
-  claim if succeeds {
-    every sample in samples { sample.at <= now + max_clock_lead }
-  }
+  // A batch is accepted exactly when its times are from 1970 to 5 minutes ahead, and in order.
+  claim succeeds
+    == (every sample in samples { 0 <= sample.at.micros() <= now.micros() + 5m.micros() }
+      and is_rising(samples))
 
   error.check(
     samples.all(sample => Moment.epoch() <= sample.at <= now + max_clock_lead),

@@ -3,7 +3,7 @@ import tasks
 import server/db
 import server/scenarios { anonymous, kill, start }
 import server/test_db
-import ./main { add_station, high, issue_key, low, set_up, upload, with_server }
+import ./main { add_station, high, issue_key, low, set_up, start_of_march, upload, with_server }
 
 with scenarios
 
@@ -77,6 +77,19 @@ test "a batch with bad times is refused whole, and doesn't block later ones" {
     expect upload(station, [(0, high), (minutes_after_nine - 120_000, high)]).int_at("accepted")
       == 2
   })
+}
+
+test "a sample's time may be from the start of 1970 to exactly 5 minutes ahead" {
+  now = start_of_march()
+  (earliest, latest) = (Moment.epoch(), now + 5m)
+  expect check_times(
+    [earliest, latest - 1us, latest].map(at => Sample { at, mv: high }),
+    now,
+  ) succeeds
+  expect check_times(
+    [Sample { at: each(earliest - 1us, latest + 1us), mv: high }],
+    now,
+  ) fails error.Error { status: 400, .. }
 }
 
 test "a batch that's sent several times at once counts once" {
