@@ -193,3 +193,19 @@ pub proof fn extends_run(rule: Rule, threshold: Threshold, samples: [Sample], sa
       some(sample.at)
     }
 }
+
+// Of a batch that's in order, the rule takes just the samples that are newer than the dock's
+// newest.
+pub proof fn takes_new_samples(before: History, rule: Rule, batch: [Sample]) {
+  claim if is_rising(batch) {
+    after = after_batch(before, rule, batch)
+    ignored = batch.count(sample => is_no_later(sample.at, before.last_sample_at))
+    after.samples.size == before.samples.size + batch.size - ignored
+      and after.last_sample_at
+        == if batch.last() is some(last) and not is_no_later(last.at, before.last_sample_at) {
+          some(last.at)
+        } else {
+          before.last_sample_at
+        }
+  }
+}

@@ -6,7 +6,7 @@ import server/db { Tx }
 import server/db_group
 import ./access { Operator, Uploader }
 import ./debounce { Contact, Event, Rule, Sample }
-import ./debounce_spec { History, after_batch, are_covered, remembers }
+import ./debounce_spec { History, after_batch, are_covered, is_no_later, is_rising, remembers }
 import ./dock_time { Entry }
 
 data Dock is Row { station_id: Int, rule: Rule, contact: Contact, event_count: Int }
@@ -16,6 +16,7 @@ type Numbered = Map<Int, Entry>
 
 // Gives each event its number and its totals, which carry on from the `latest` one's.
 fn Dock.number(edit self, edit latest: Entry?, events: [Event]) -> Numbered {
+  claim self == Dock { ..old self, event_count: @event_count }
   claim @event_count == old @event_count + events.size and result.size == events.size
   claim every i in 0..events.size { result.get(old @event_count + 1 + i)?.event == events[i] }
   claim if events.last() is some(last) { latest?.event == last } else { latest == old latest }
@@ -36,7 +37,7 @@ fn Dock.number(edit self, edit latest: Entry?, events: [Event]) -> Numbered {
 
 // A hold that began under other thresholds can't count toward the new ones.
 fn Dock.set_rule(edit self, rule: Rule) {
-  claim @rule == rule and @event_count == old @event_count
+  claim self == Dock { ..old self, rule, contact: @contact }
   claim @contact.state == old @contact.state
     and @contact.last_sample_at == old @contact.last_sample_at
   claim if rule == old @rule {
@@ -87,6 +88,35 @@ fn Upload.apply(edit self, station_id: Int, samples: [Sample]) -> Receipt {
   }
 
   claim if succeeds and (old @stored).agree() { @stored.agree() }
+
+  // The dock keeps its station and its rule, and a refused batch changes nothing.
+  claim if old @stored.dock is some(dock) {
+    @stored.dock is some(saved) and saved.station_id == dock.station_id and saved.rule == dock.rule
+  }
+
+  claim if fails { identical(self, old self) }
+
+  // The receipt counts the samples that were new, the rest, and the events that are saved.
+  claim if succeeds and old @stored.dock is some(dock) {
+    newest = dock.contact.last_sample_at
+    result.ignored == samples.count(sample => is_no_later(sample.at, newest))
+      and result.accepted + result.ignored == samples.size
+      and result.new_events == @new_events.size
+  }
+
+  // If the batch is in order, as the route makes sure, those are the samples that the rule took.
+  claim every before: History {
+    if succeeds
+        and is_rising(samples)
+        and old @stored.dock is some(dock)
+        and remembers(dock.contact, dock.rule, before) {
+      after_batch(before, dock.rule, samples).samples.size == before.samples.size + result.accepted
+    }
+  } by {
+    if old @stored.dock is some(dock) {
+      debounce_spec.takes_new_samples(before, dock.rule, samples)
+    }
+  }
 
   // A resent batch saves nothing.
   claim if succeeds
