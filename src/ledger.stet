@@ -8,6 +8,7 @@ import ./access { Operator, Uploader }
 import ./debounce { Contact, Event, Rule, Sample }
 import ./debounce_spec { History, after_batch, are_covered, is_no_later, is_rising, remembers }
 import ./dock_time { Entry }
+import ./dock_time_spec { follow_on, is_consistent, sums_up }
 
 data Dock is Row { station_id: Int, rule: Rule, contact: Contact, event_count: Int }
 
@@ -21,10 +22,26 @@ fn Dock.number(edit self, edit latest: Entry?, events: [Event]) -> Numbered {
   claim every i in 0..events.size { result.get(old @event_count + 1 + i)?.event == events[i] }
   claim if events.last() is some(last) { latest?.event == last } else { latest == old latest }
 
+  // Each entry's totals are exact for all of the dock's events up to it, and so are the last one's.
+  claim every before: History {
+    if sums_up(old latest, before.events) and follow_on(before.events, events) {
+      sums_up(latest, before.events + events) and every i in 0..events.size {
+        sums_up(result.get(old @event_count + 1 + i), before.events + events[..i + 1])
+      }
+    }
+  }
+
   var numbered = Numbered()
   for done, event in events {
     invariant @event_count == old @event_count + done and numbered.size == done
     invariant every number, _ in numbered { number <= @event_count }
+    invariant every before: History {
+      if sums_up(old latest, before.events) and follow_on(before.events, events) {
+        sums_up(latest, before.events + events[..done]) and every i in 0..done {
+          sums_up(numbered.get(old @event_count + 1 + i), before.events + events[..i + 1])
+        }
+      }
+    }
 
     entry = dock_time.entry_after(latest, event)
     latest = entry
@@ -65,6 +82,40 @@ fn DockRows.agree(self) -> Bool {
     and latest.event.at <= last
 }
 
+// These are the right rows for a dock with this history, though they keep very little of it.
+spec fn DockRows.stand_for(self, history: History) -> Bool {
+  dock = @dock else return false
+  remembers(dock.contact, dock.rule, history)
+    and is_consistent(history)
+    and dock.event_count == history.events.size
+    and sums_up(@latest, history.events)
+}
+
+// A new dock's rows stand for an empty history. An upload and a new rule each carry that on.
+pub proof fn new_dock_has_history(station_id: Int, rule: Rule) {
+  claim DockRows { dock: Dock { station_id, rule, contact: Contact {}, event_count: 0 } }.stand_for(
+    History { state: :unknown, last_sample_at: none, samples: [], events: [] }
+  )
+}
+
+// A new rule keeps the events and their totals, and only forgets the samples.
+fn DockRows.set_rule(edit self, rule: Rule) {
+  claim succeeds == (old @dock is not none)
+  claim if succeeds {
+    @dock?.rule == rule and @dock?.station_id == old @dock?.station_id
+  }
+
+  claim if (old self).agree() { @agree() }
+  claim every before: History {
+    if (old self).stand_for(before) {
+      @stand_for(if old @dock?.rule == rule { before } else { History { ..before, samples: [] } })
+    }
+  }
+
+  edit dock = @dock else fail error.not_found()
+  dock.set_rule(rule)
+}
+
 // A dock can have millions of events, so an upload's group has only those that it adds.
 data Upload { stored: DockRows = DockRows {}, new_events: Numbered = Map() }
 
@@ -84,6 +135,16 @@ fn Upload.apply(edit self, station_id: Int, samples: [Sample]) -> Receipt {
         and every i in 0..added.size {
           @new_events.get(dock.event_count + 1 + i)?.event == added[i]
         }
+    }
+  }
+
+  // Each new event is saved with the exact totals of the dock's whole history up to it.
+  claim every before: History {
+    if succeeds and (old @stored).stand_for(before) and old @stored.dock is some(dock) {
+      after = after_batch(before, dock.rule, samples)
+      @stored.stand_for(after) and every number in before.events.size + 1..=after.events.size {
+        sums_up(@new_events.get(number), after.events[..number])
+      }
     }
   }
 
@@ -130,6 +191,22 @@ fn Upload.apply(edit self, station_id: Int, samples: [Sample]) -> Receipt {
 
   accepted = samples.count(sample => dock.contact.is_new(sample))
   events = dock.contact.read_batch(dock.rule, samples)
+
+  // The new events are in order after the old ones, which is all that their totals depend on.
+  prove every before: History {
+    if (old @stored).stand_for(before) {
+      after = after_batch(before, dock.rule, samples)
+      after.events == before.events + events
+        and is_consistent(after)
+        and follow_on(before.events, events)
+    }
+  } by {
+    dock_time_spec.batch_keeps_consistent(before, dock.rule, samples)
+    if dock.contact.last_sample_at is some(end) {
+      dock_time_spec.follow_on_if_up_to(before.events, events, end)
+    }
+  }
+
   @new_events = dock.number(edit @stored.latest, events)
   Receipt { accepted, ignored: samples.size - accepted, new_events: events.size }
 }
@@ -165,8 +242,12 @@ pub fn save_batch(edit tx: Tx, by: Uploader, dock_id: Int, samples: [Sample]) ->
 
 pub fn save_rule(edit tx: Tx, _: Operator, dock_id: Int, rule: Rule) {
   key = db_group.key(["{dock_id}"])
-  _ = db_group.update(edit tx, key, DockRows {}, DockRows.tables, DockRows.agree, rows => {
-    edit dock = rows.dock else fail error.not_found()
-    dock.set_rule(rule)
-  })
+  _ = db_group.update(
+    edit tx,
+    key,
+    DockRows {},
+    DockRows.tables,
+    DockRows.agree,
+    rows => rows.set_rule(rule),
+  )
 }

@@ -1,0 +1,64 @@
+// What dock time means, written over all of a dock's events. Nothing here calls dock_time.stet's
+// code, so that one slip can't change both.
+import ./debounce { Event, Rule, Sample, State }
+import ./debounce_spec { History, after_batch, after_sample, state_after }
+import ./dock_time { Entry, Totals }
+
+// The time that a dock with these events has spent in `state`, if it stays in the last until `end`.
+pub spec fn micros_in(state: State, events: [Event], end: Moment) -> Int {
+  // No time is counted twice, or from before the first event.
+  claim if is_up_to(events, end) and events.first() is some(first) {
+    0 <= result <= end.micros() - first.at.micros()
+  }
+
+  last = events.last() else return 0
+  stay = if last.kind.state == state { end.micros() - last.at.micros() } else { 0 }
+  micros_in(state, events[..events.size - 1], last.at) + stay
+}
+
+// The events are oldest first, and none is after `end`.
+pub spec fn is_up_to(events: [Event], end: Moment) -> Bool {
+  last = events.last() else return true
+  last.at <= end and is_up_to(events[..events.size - 1], last.at)
+}
+
+pub spec fn are_exact(totals: Totals, events: [Event], end: Moment) -> Bool {
+  totals.docked.micros() == micros_in(:attached, events, end)
+    and totals.empty.micros() == micros_in(:detached, events, end)
+}
+
+// `latest` is the entry for the last of these events, which are all that the dock has had.
+pub spec fn sums_up(latest: Entry?, events: [Event]) -> Bool {
+  entry = latest else return events.size == 0
+  events.last() == entry.event and are_exact(entry.totals, events, entry.event.at)
+}
+
+// The state is the one that the events give, and they're in order up to the newest sample.
+pub spec fn is_consistent(history: History) -> Bool {
+  events = history.events
+  history.state == state_after(:unknown, events)
+    and if history.last_sample_at is some(end) { is_up_to(events, end) } else { events.size == 0 }
+}
+
+pub proof fn sample_keeps_consistent(before: History, rule: Rule, sample: Sample) {
+  claim if is_consistent(before) { is_consistent(after_sample(before, rule, sample)) }
+}
+
+pub proof fn batch_keeps_consistent(before: History, rule: Rule, batch: [Sample]) {
+  claim if is_consistent(before) { is_consistent(after_batch(before, rule, batch)) }
+
+  if batch.last() is some(sample) {
+    earlier = batch[..batch.size - 1]
+    batch_keeps_consistent(before, rule, earlier)
+    sample_keeps_consistent(after_batch(before, rule, earlier), rule, sample)
+  }
+}
+
+// None of these events is before one that precedes it, whether among them or among the `earlier`.
+pub spec fn follow_on(earlier: [Event], events: [Event]) -> Bool {
+  every i in 0..events.size { is_up_to(earlier + events[..i], events[i].at) }
+}
+
+pub proof fn follow_on_if_up_to(earlier: [Event], events: [Event], end: Moment) {
+  claim if is_up_to(earlier + events, end) { follow_on(earlier, events) }
+}
