@@ -62,3 +62,63 @@ pub spec fn follow_on(earlier: [Event], events: [Event]) -> Bool {
 pub proof fn follow_on_if_up_to(earlier: [Event], events: [Event], end: Moment) {
   claim if is_up_to(earlier + events, end) { follow_on(earlier, events) }
 }
+
+// ## A period's share
+
+pub data Period { from: Moment, to: Moment }
+
+// How much of the time from `start` to `end` lies in the period.
+pub spec fn overlap(period: Period, start: Moment, end: Moment) -> Int {
+  max(min(end.micros(), period.to.micros()) - max(start.micros(), period.from.micros()), 0)
+}
+
+// Like `micros_in`, but each stay counts only as far as it lies in the period.
+pub spec fn micros_during(period: Period, state: State, events: [Event], end: Moment) -> Int {
+  claim result >= 0
+
+  last = events.last() else return 0
+  stay = if last.kind.state == state { overlap(period, last.at, end) } else { 0 }
+  micros_during(period, state, events[..events.size - 1], last.at) + stay
+}
+
+// The part of the period that a dock is known to have spent in `state`. Nothing is known after its
+// newest sample.
+pub spec fn micros_known(period: Period, state: State, history: History) -> Int {
+  end = history.last_sample_at else return 0
+  micros_during(period, state, history.events, end)
+}
+
+// The events up to the last one that isn't after `time`.
+pub spec fn events_until(time: Moment, events: [Event]) -> [Event] {
+  claim result.is_prefix_of(events)
+  claim if result.last() is some(last) { last.at <= time }
+  claim every i in result.size..events.size { events[i].at > time }
+
+  last = events.last() else return []
+  if last.at <= time { events } else { events_until(time, events[..events.size - 1]) }
+}
+
+// The time in `state` before `time`, as running totals give it.
+pub spec fn micros_until(time: Moment, state: State, events: [Event], end: Moment) -> Int {
+  micros_in(state, events_until(time, events), min(time, end))
+}
+
+pub proof fn cut_stays_in_order(time: Moment, events: [Event], end: Moment) {
+  claim if is_up_to(events, end) { is_up_to(events_until(time, events), min(time, end)) }
+}
+
+// This is why two lookups are enough for a month, however many events it has.
+pub proof fn share_is_a_difference(period: Period, state: State, events: [Event], end: Moment) {
+  claim if is_up_to(events, end) and period.from <= period.to {
+    micros_during(period, state, events, end)
+      == micros_until(period.to, state, events, end) - micros_until(period.from, state, events, end)
+  }
+}
+
+// No time counts as both docked and empty, and none is from outside the period.
+pub proof fn shares_fit(period: Period, events: [Event], end: Moment) {
+  claim if is_up_to(events, end) {
+    micros_during(period, :attached, events, end) + micros_during(period, :detached, events, end)
+      <= overlap(period, period.from, end)
+  }
+}

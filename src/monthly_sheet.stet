@@ -7,7 +7,9 @@ import server/http { Response, SignedIn }
 import server/sheets
 import server/verbs { Verbs }
 import ./access
+import ./debounce_spec { History }
 import ./dock_time { Entry, Totals }
+import ./dock_time_spec { Period, events_until, is_consistent, micros_known, micros_until, sums_up }
 
 pub fn add_routes(edit router: http.Router<Text>) {
   router.with(access.for_viewers, group => group.query("GET /dock-time/:month", download))
@@ -31,10 +33,59 @@ fn cutoff_at(viewer: SignedIn<Text>, edit tx: Tx, time: Moment) -> Cutoff {
   Cutoff { time, latest: Map.of(found, row => (row.dock_id, row.entry)) }
 }
 
+// The sheet's statements found the rows that the ledger saved for a dock with this history. That
+// needs them all to have seen the database at one moment.
+spec fn Cutoff.is_from(self, dock: Dock, history: History) -> Bool {
+  is_consistent(history)
+    and dock.last_sample_at == history.last_sample_at
+    and sums_up(@latest.get(dock.id), events_until(@time, history.events))
+}
+
 // Nothing is known after a dock's last sample, so a silent station earns no dock time.
 fn Cutoff.totals_of(self, dock: Dock) -> Totals {
+  claim if dock.last_sample_at is none { result == Totals {} }
+  claim every history: History {
+    if @is_from(dock, history) and history.last_sample_at is some(end) {
+      result.docked.micros() == micros_until(@time, :attached, history.events, end)
+        and result.empty.micros() == micros_until(@time, :detached, history.events, end)
+    }
+  } by {
+    if history.last_sample_at is some(end) {
+      dock_time_spec.cut_stays_in_order(@time, history.events, end)
+    }
+  }
+
   last_sample_at = dock.last_sample_at else return Totals {}
   dock_time.totals_at(@latest.get(dock.id), min(@time, last_sample_at))
+}
+
+data Share { docked: Duration, empty: Duration, unknown: Duration }
+
+// Returns how the dock spent the time between two cutoffs.
+fn share_of(dock: Dock, start: Cutoff, end: Cutoff) -> Share {
+  claim every history: History {
+    if start.is_from(dock, history) and end.is_from(dock, history) and start.time <= end.time {
+      period = Period { from: start.time, to: end.time }
+      (docked, empty, unknown) =
+        (result.docked.micros(), result.empty.micros(), result.unknown.micros())
+      docked == micros_known(period, :attached, history)
+        and empty == micros_known(period, :detached, history)
+        and docked + empty + unknown == end.time.micros() - start.time.micros()
+        and docked >= 0
+        and empty >= 0
+        and unknown >= 0
+    }
+  } by {
+    period = Period { from: start.time, to: end.time }
+    if history.last_sample_at is some(last) {
+      dock_time_spec.share_is_a_difference(period, :attached, history.events, last)
+      dock_time_spec.share_is_a_difference(period, :detached, history.events, last)
+      dock_time_spec.shares_fit(period, history.events, last)
+    }
+  }
+
+  Totals { docked, empty } = end.totals_of(dock).minus(start.totals_of(dock))
+  Share { docked, empty, unknown: end.time - start.time - docked - empty }
 }
 
 type Seconds = Decimal(6)
@@ -58,8 +109,7 @@ fn download(viewer: SignedIn<Text>, edit tx: Tx, month: YearMonth) -> Response {
     "dock_id", "station", "dock", "docked_seconds", "empty_seconds", "unknown_seconds",
   ])
   for dock in docks {
-    Totals { docked, empty } = end.totals_of(dock).minus(start.totals_of(dock))
-    unknown = end.time - start.time - docked - empty
+    Share { docked, empty, unknown } = share_of(dock, start, end)
     sheet.write_row([
       "{dock.id}",
       dock.station,

@@ -33,6 +33,24 @@ test "a stay is split among its months, including one with no event" {
   })
 }
 
+test "each month of a leap year has its own days, to the microsecond" {
+  with_server(() => {
+    (olga, station) = set_up(patient_rule.replace("3456000000", "34560000000"))
+    for at in ["2023-12-31T23:59:59.999999Z", "2025-01-01T01:00:00.000002+01:00"] {
+      batch = `{"samples":[{"at":"` + at + `","mv":5000}]}`
+      expect station.post("/docks/1/samples", batch).status() == 200
+    }
+
+    expect sheet_rows(olga, "2023-12") == ["1 | Bay 1 | A | 0.000001 | 0 | 2678399.999999"]
+    for i, days in [31, 29, 31, 30, 31, 30, 31, 31, 30, 31, 30, 31] {
+      expect sheet_rows(olga, "2024-{(i + 1).zero_pad(2)}")
+        == ["1 | Bay 1 | A | {days * 86_400} | 0 | 0"]
+    }
+
+    expect sheet_rows(olga, "2025-01") == ["1 | Bay 1 | A | 0.000002 | 0 | 2678399.999998"]
+  })
+}
+
 test "of two events at one time, the later one decides" {
   with_server(() => {
     (olga, station) = set_up(patient_rule)
