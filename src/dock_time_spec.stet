@@ -1,7 +1,7 @@
 // What dock time means, written over all of a dock's events. Nothing here calls dock_time.stet's
 // code, so that one slip can't change both.
 import ./debounce { Event, Rule, Sample, State }
-import ./debounce_spec { History, after_batch, after_sample, state_after }
+import ./debounce_spec { History, after_batch, after_sample, is_gap, state_after }
 import ./dock_time { Entry, Totals }
 
 // The time that a dock with these events has spent in `state`, if it stays in the last until `end`.
@@ -121,4 +121,24 @@ pub proof fn shares_fit(period: Period, events: [Event], end: Moment) {
     micros_during(period, :attached, events, end) + micros_during(period, :detached, events, end)
       <= overlap(period, period.from, end)
   }
+}
+
+// ## What must never go wrong, whatever the events say
+
+// A sample earns a dock only the time since the one before it, in the state that the dock was in.
+// So a gap earns nothing, nor does a resend, and time that has been counted never changes.
+pub proof fn sample_earns(
+  period: Period,
+  state: State,
+  before: History,
+  rule: Rule,
+  sample: Sample,
+) {
+  require is_consistent(before), state != :unknown
+
+  spec after = after_sample(before, rule, sample)
+  spec last = before.last_sample_at else sample.at
+  spec is_seen = before.state == state and not is_gap(rule, last, sample.at)
+  claim micros_known(period, state, after) - micros_known(period, state, before)
+    == if is_seen { overlap(period, last, sample.at) } else { 0 }
 }
