@@ -69,5 +69,34 @@ pub Migrations is db.Schema {
     // wrong index, and a large batch then takes minutes to commit.
     db_rules.on_update("event_is_final", "event", "false"),
     db.step("index_event_by_time", "create index event_by_time on event (dock_id, at, number)"),
+    db_rules.on_delete("event_is_kept", "event", "false").ignorable(),
+    // A dock's count and its latest event are those of its last saved event. This isn't one of
+    // db_rules, which would run for each new event too, and double the time of a large batch. Only
+    // the primary key gives this order, so Postgres looks the event up by that.
+    db.step(
+      "dock_matches_last_event",
+      """
+        create function check_last_event() returns trigger language plpgsql as $$
+        begin
+          if exists (
+            select from dock
+            left join latest_event latest on latest.dock_id = dock.id
+            left join lateral (
+              select * from event where dock_id = dock.id order by number desc limit 1) saved on true
+            where dock.id = (to_jsonb(new) ->> tg_argv[0])::bigint
+              and (dock.event_count, latest.kind, latest.at, latest.docked, latest.empty)
+                is distinct from
+                (coalesce(saved.number, 0), saved.kind, saved.at, saved.docked, saved.empty))
+          then raise 'a dock does not match its last event';
+          end if;
+          return null;
+        end $$;
+        create constraint trigger dock_matches_last_event after update on dock
+          initially deferred for each row when (new.event_count <> old.event_count)
+          execute function check_last_event('id');
+        create constraint trigger latest_event_matches_last_event after insert or update on latest_event
+          initially deferred for each row execute function check_last_event('dock_id')
+        """,
+    ).ignorable(),
   ]
 }

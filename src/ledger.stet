@@ -73,11 +73,14 @@ pub data Receipt is Json { accepted: Int, ignored: Int, new_events: Int }
 data DockRows { dock: Dock? = none, latest: Entry? = none }
 
 // The state is the one that the last event gave. Each batch's events follow on from that state, so
-// this is what keeps them alternating and in order from one batch to the next.
+// this is what keeps them alternating and in order from one batch to the next. The events that were
+// saved earlier aren't loaded, so the database checks that `latest` is number `event_count` of
+// them.
 fn DockRows.agree(self) -> Bool {
   dock = @dock else return @latest is none
-  latest = @latest else return dock.contact.state == :unknown
-  dock.contact.state == latest.event.kind.state
+  latest = @latest else return dock.event_count == 0 and dock.contact.state == :unknown
+  dock.event_count >= 1
+    and dock.contact.state == latest.event.kind.state
     and dock.contact.last_sample_at is some(last)
     and latest.event.at <= last
 }
@@ -89,6 +92,11 @@ spec fn DockRows.stand_for(self, history: History) -> Bool {
     and is_consistent(history)
     and dock.event_count == history.events.size
     and sums_up(@latest, history.events)
+}
+
+// So `agree` never turns away an upload for a dock that only this module has changed.
+pub proof fn right_rows_agree(rows: DockRows, history: History) {
+  claim if rows.stand_for(history) { rows.agree() }
 }
 
 // A new dock's rows stand for an empty history. An upload and a new rule each carry that on.
@@ -234,7 +242,14 @@ pub fn save_batch(edit tx: Tx, by: Uploader, dock_id: Int, samples: [Sample]) ->
       groups.add(dock_key, edit upload.stored, DockRows.tables, DockRows.agree)
       groups.add(batch_key, edit upload.new_events, event_table, _ => true)
     },
-    upload => upload.apply(by.station_id, samples),
+    upload => {
+      // db_group only checks the rows after a change, and a new event makes any rows agree again.
+      if not upload.stored.agree() {
+        fail error.new(500, "a dock's rows disagree with its events")
+      }
+
+      upload.apply(by.station_id, samples)
+    },
   )
 
   receipt
