@@ -10,7 +10,9 @@ import ./debounce_spec { is_rising }
 import ./ledger { Receipt }
 
 pub fn add_routes(edit router: http.Router<Text>) {
-  options = http.Options { caller_kinds: ["device"], max_body: 1 << 20 }
+  // The largest batch takes about 80 ms of CPU at a stretch, and several times that on a slow or
+  // busy machine. Past the limit it would fail, and so would each resend.
+  options = http.Options { caller_kinds: ["device"], max_body: 1 << 20, cpu: 2s }
   router.with(options, group => group.change("POST /docks/:id/samples", receive_batch))
 }
 
