@@ -1,4 +1,5 @@
-import server/scenarios { anonymous }
+import tasks
+import server/scenarios { anonymous, set_peer }
 import ./main {
   add_station, high, low, operator, set_up, sheet_rows, try_add_dock, upload, with_server,
 }
@@ -58,6 +59,32 @@ test "of two events at one time, the later one decides" {
     // The attach and the unknown are both on January 10.
     _ = upload(station, [(-50 * day, high), (hour, low)])
     expect sheet_rows(olga, "2027-01") == ["1 | Bay 1 | A | 0 | 0 | 2678400"]
+  })
+}
+
+// The batch has events on both sides of March's start, and then a gap, so a sheet is wrong if any
+// of its statements sees the batch and another doesn't.
+test "a sheet that's downloaded during an upload has all of the batch or none of it" {
+  with_server(() => {
+    (olga, station) = set_up()
+    _ = upload(station, [(-900, high), (-700, high)])
+    batch = [(-400, low), (-200, low), (100, low), (5000, high), (5200, high), (5400, high)]
+
+    // A download starts in every half of a round trip to the database, so the upload commits
+    // between each two statements of some download.
+    set_peer("sql", :slow(10ms))
+    (sheets, reply) = tasks.all(
+      () => tasks.map_index(60, i => {
+        _ = tasks.sleep(5ms * i)
+        sheet_rows(olga, "2027-03")[0]
+      }),
+      () => upload(station, batch),
+    )
+
+    expect reply.status() == 200
+    var seen = sheets.sorted()
+    seen.dedup()
+    expect seen == ["1 | Bay 1 | A | 0 | 0 | 2678400", "1 | Bay 1 | A | 0.2 | 0.1 | 2678399.7"]
   })
 }
 
