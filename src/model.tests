@@ -1,125 +1,265 @@
 // Compares the whole server with a slow model that keeps every sample. The model is written from
-// SPEC.md, and calls none of the program's code.
+// SPEC.md and NOTES.md, and calls none of the program's code. Its times are microseconds from the
+// start of March.
+import json
 import server/scenarios { TestClient, kill, start }
-import ./main { set_up, sheet_rows, start_of_march, upload, with_server }
+import ./main {
+  add_station, issue_key, set_up, sheet_rows, start_of_march, try_add_dock, with_server,
+}
 
 with scenarios
 
-// These lie on and around the usual rule's limits.
+table Rule | high_mv: Int | low_mv: Int | hold_ms: Int | max_gap_ms: Int {
+  usual    | 3000         | 1000        | 200          | 500
+  strict   | 3001         | 999         | 300          | 100
+  instant  | 2999         | 1001        | 0            | 900
+}
+
+fn Rule.as_json(self) -> Text {
+  json.object()
+    .put("high_mv", @high_mv)
+    .put("low_mv", @low_mv)
+    .put("hold_ms", @hold_ms)
+    .put("max_gap_ms", @max_gap_ms)
+    .finish()
+}
+
+// These lie on and around the rules' thresholds.
 table Voltage | mv: Int {
+  highest     | 3002
   high        | 3001
   on_high     | 3000
   on_low      | 1000
   low         | 999
+  lowest      | 998
 }
 
-table Pause | ms: Int {
-  brief     | 1
-  short     | 100
-  longest   | 500
-  gap       | 501
+type Pause = tick | short | almost_hold | longest | gap
+
+fn Pause.micros(self, rule: Rule) -> Int {
+  match self {
+    :tick => 1
+    :short => 100_000
+    :almost_hold => 199_999
+    :longest => rule.max_gap_ms * 1000
+    :gap => rule.max_gap_ms * 1000 + 1
+  }
 }
 
-type Repeats = Int where 1 <= it <= 3
-type Action = take_samples(Pause, Voltage, Repeats) | send | lose | resend_all | restart
-type Actions = List<Action> where it.size <= 24
+// ## The model of one dock
+
+// `state` is the dock's once it has taken this reading.
+data Reading { at: Int, mv: Int, follows_gap: Bool, state: Text }
 
 data Model {
-  readings: List<(Int, Int)> = [],
-  states: List<Text> = [],
+  rule: Rule = :usual,
+  first_under_rule: Int = 0,  // No hold begins before this reading.
+  readings: List<Reading> = [],
   events: List<(Text, Int)> = [],
 }
 
-fn Model.has_held(self, is_past: fn(Int) -> Bool) -> Bool {
-  (now, _) = @readings.last() else return false
-  var next = now
-  for (ms, mv) in reverse @readings {
-    if not is_past(mv) or next - ms > 500 { return false }
-    if now - ms >= 200 { return true }
-    next = ms
+fn Model.state(self) -> Text { @readings.last()?.state else "unknown" }
+
+fn Model.set_rule(edit self, rule: Rule) {
+  if rule != @rule { @first_under_rule = @readings.size }
+  @rule = rule
+}
+
+fn Model.has_held(self, now: Int, is_past: fn(Int) -> Bool) -> Bool {
+  for reading in reverse @readings[@first_under_rule..] {
+    if not is_past(reading.mv) { return false }
+    if now - reading.at >= @rule.hold_ms * 1000 { return true }
+    if reading.follows_gap { return false }
   }
 
   false
 }
 
-fn Model.receive(edit self, ms: Int, mv: Int) {
-  var state: Text = @states.last() else "unknown"
-  if @readings.last() is some((last, _)) {
-    if ms <= last { return }
-    if ms - last > 500 and state != "unknown" {
+fn Model.receive(edit self, at: Int, mv: Int) {
+  var state = @state(), follows_gap = false
+  if @readings.last()?.at is some(last) {
+    if at <= last { return }
+    follows_gap = at - last > @rule.max_gap_ms * 1000
+    if follows_gap and state != "unknown" {
       state = "unknown"
       @events.push(("unknown", last))
     }
   }
 
-  @readings.push((ms, mv))
-  if state != "attached" and @has_held(voltage => voltage > 3000) {
-    state = "attached"
-    @events.push(("attach", ms))
-  } else if state != "detached" and @has_held(voltage => voltage < 1000) {
-    state = "detached"
-    @events.push(("detach", ms))
+  @readings.push(Reading { at, mv, follows_gap, state })
+  if state != "attached" and @has_held(at, voltage => voltage > @rule.high_mv) {
+    @readings[@readings.size - 1].state = "attached"
+    @events.push(("attach", at))
+  } else if state != "detached" and @has_held(at, voltage => voltage < @rule.low_mv) {
+    @readings[@readings.size - 1].state = "detached"
+    @events.push(("detach", at))
   }
-
-  @states.push(state)
 }
 
 // Adds up the time from each sample to the next, and not from events as the program does.
-fn Model.seconds_in(self, state: Str, from: Int, to: Int) -> F64 {
+fn Model.micros_in(self, state: Str, from: Int, to: Int) -> Int {
   var total = 0
   for i in 1..@readings.size {
-    (earlier, later) = (@readings[i - 1].0, @readings[i].0)
-    if @states[i - 1] == state and later - earlier <= 500 {
-      total += max(min(later, to) - max(earlier, from), 0)
+    (earlier, later) = (@readings[i - 1], @readings[i])
+    if earlier.state == state and not later.follows_gap {
+      total += max(min(later.at, to) - max(earlier.at, from), 0)
     }
   }
 
-  F64(total) / 1000.0
+  total
 }
 
-fn expect_same(viewer: TestClient, model: Model) {
-  expect viewer.get("/docks/1").text_at("state") == (model.states.last() else "unknown")
+// ## The comparison
 
-  listed = viewer.get("/docks/1/events")
-  expect listed.int_at("items.size") == model.events.size
-  for i, (kind, ms) in model.events {
+// These are in the sheet's order. The first two share a station.
+table DockName | id: Int | row_start: Str {
+  a            | 1       | "1 | Bay 1 | A"
+  b            | 2       | "2 | Bay 1 | B"
+  c            | 3       | "3 | Bay 2 | A"
+}
+
+type Repeats = Int where 1 <= it <= 3
+
+type Action =
+  | take_samples(Pause, Voltage, Repeats)
+  | send
+  | lose
+  | resend_all
+  | set_rule(Rule)
+  | restart
+
+type Actions = List<Action> where it.size <= 24
+
+// A dock as its station sees it. Its clock starts so that March begins partway through.
+data Dock {
+  name: DockName,
+  station: TestClient,
+  model: Model = Model {},
+  now: Int = -1_000_000,
+  taken: List<(Int, Int)> = [],
+  first_unsent: Int = 0,
+}
+
+fn time_of(micros: Int) -> Text { "{start_of_march() + 1us * micros}" }
+
+fn in_seconds(micros: Int) -> Text {
+  fraction = (micros % 1_000_000).zero_pad(6)
+  "{micros / 1_000_000}.{fraction}".trim_end_chars("0").trim_suffix(".")
+}
+
+fn Dock.send_from(edit self, first: Int) {
+  (batch, before) = (@taken[first..], @model)
+  for (at, mv) in batch { @model.receive(at, mv) }
+
+  samples = batch.map(((at, mv)) => "\{\"at\":\"{time_of(at)}\",\"mv\":{mv}}").join(",")
+  receipt = @station.post("/docks/{@name.id}/samples", "\{\"samples\":[{samples}]}")
+  accepted = @model.readings.size - before.readings.size
+  expect receipt.int_at("accepted") == accepted
+  expect receipt.int_at("ignored") == batch.size - accepted
+  expect receipt.int_at("new_events") == @model.events.size - before.events.size
+  @first_unsent = @taken.size
+}
+
+fn Dock.act(edit self, operator: TestClient, action: Action) {
+  match action {
+    :take_samples(pause, voltage, repeats) => for _ in 0..repeats {
+      @now += pause.micros(@model.rule)
+      @taken.push((@now, voltage.mv))
+    }
+    :send => @send_from(@first_unsent)
+    :resend_all => @send_from(0)
+    :lose => @first_unsent = @taken.size
+    :set_rule(rule) => {
+      expect operator.put("/docks/{@name.id}/rule", rule.as_json()).status() == 200
+      @model.set_rule(rule)
+    }
+    :restart => {
+      kill()
+      start([])
+    }
+  }
+}
+
+fn Dock.expect_same(self, viewer: TestClient) {
+  shown = viewer.get("/docks/{@name.id}")
+  expect shown.text_at("state") == @model.state() and shown.json_at("rule") == @model.rule.as_json()
+  expect shown.int_at("event_count") == @model.events.size
+  expect shown.json_at("last_sample_at")
+    == (@model.readings.last().map(reading => json.quote(time_of(reading.at))) else "null")
+
+  listed = viewer.get("/docks/{@name.id}/events")
+  expect listed.int_at("items.size") == @model.events.size
+  for i, (kind, at) in @model.events {
+    expect listed.int_at("items.{i}.number") == i + 1
     expect listed.text_at("items.{i}.kind") == kind
-    expect listed.text_at("items.{i}.at") == "{start_of_march() + Duration.from_ms(ms)}"
-  }
-
-  for (month, from, to) in [("2027-02", -1_000_000, 0), ("2027-03", 0, 1_000_000)] {
-    (docked, empty) =
-      (model.seconds_in("attached", from, to), model.seconds_in("detached", from, to))
-    expect sheet_rows(viewer, month)[0].starts_with("1 | Bay 1 | A | {docked} | {empty} | ")
+      and listed.text_at("items.{i}.at") == time_of(at)
   }
 }
 
-test "the server agrees with a model that keeps every sample" (actions: Actions) {
-  set_time_limit(5m)
+fn Dock.sheet_row(self, from: Int, to: Int) -> Text {
+  (docked, empty) = (@model.micros_in("attached", from, to), @model.micros_in("detached", from, to))
+  "{@name.row_start} | " + [docked, empty, to - from - docked - empty].map(in_seconds).join(" | ")
+}
+
+// The docks take turns to do their next action.
+fn compare(a: [Action], b: [Action], c: [Action]) {
   with_server(() => {
     (olga, station) = set_up()
-    var model = Model {}, taken = List<(Int, Int)>(), unsent = 0
-    var now = -1500  // March begins partway through.
-    for action in actions + [Action.send] {
-      match action {
-        :take_samples(pause, voltage, repeats) => for _ in 0..repeats {
-          now += pause.ms
-          taken.push((now, voltage.mv))
-        }
-        :send | :resend_all => {
-          batch = taken[if action is :send { unsent } else { 0 }..]
-          expect upload(station, batch).status() == 200
-          for (ms, mv) in batch { model.receive(ms, mv) }
-          unsent = taken.size
-        }
-        :lose => unsent = taken.size
-        :restart => {
-          kill()
-          start([])
-        }
+    expect try_add_dock(olga, 1, "B").status() == 201
+    expect try_add_dock(olga, add_station(olga, "Bay 2"), "A").status() == 201
+    var docks = [
+      Dock { name: :a, station },
+      Dock { name: :b, station },
+      Dock { name: :c, station: issue_key(olga, 2) },
+    ]
+
+    for turn in 0..=max(a.size, max(b.size, c.size)) {
+      for i, actions in [a, b, c] {
+        if turn <= actions.size { docks[i].act(olga, actions.get(turn) else :send) }
       }
     }
 
-    expect_same(olga, model)
+    for dock in docks { dock.expect_same(olga) }
+
+    day = 86_400_000_000
+    for (month, from, to) in [("2027-02", -28 * day, 0), ("2027-03", 0, 31 * day)] {
+      expect sheet_rows(olga, month) == docks.map(dock => dock.sheet_row(from, to))
+    }
   })
+}
+
+test "the server agrees with a model that keeps every sample" (a: Actions, b: Actions, c: Actions) {
+  set_time_limit(5m)
+  compare(a, b, c)
+}
+
+// Generated actions seldom put a new rule just where it matters. Here it comes during a hold,
+// during a pause that only some rules allow, and between a batch and its resend.
+test "the server agrees with the model across each change of rule" {
+  (first, second) = (each(Rule.all), each(Rule.all))
+  opening: List<Action> = [
+    :set_rule(first),
+    :take_samples(:tick, :on_high, 1),
+    :take_samples(:longest, :highest, 3),
+    :take_samples(:short, :highest, 2),
+  ]
+  change: List<Action> = [:send, :set_rule(second)]
+  closing: List<Action> = [
+    :take_samples(:short, :lowest, 3),
+    :take_samples(:short, :lowest, 2),
+    :take_samples(:almost_hold, :highest, 2),
+    :send,
+    :take_samples(:gap, :highest, 1),
+    :take_samples(:longest, :highest, 3),
+  ]
+
+  compare(
+    opening + [Action.take_samples(:short, :lowest, 2)] + change + closing,
+    opening + change + [Action.take_samples(:longest, :highest, 1)] + closing,
+    opening
+      + [Action.send, :take_samples(:longest, :highest, 1)]
+      + change[1..]
+      + [Action.resend_all]
+      + closing,
+  )
 }
