@@ -43,9 +43,13 @@ Stations is tables.Shared { name = "station" }
 
 pub type Docks {}
 
+// No statement may update these. All but the first change only in src/ledger, where that's proved.
 Docks is tables.Shared {
   name = "dock"
-  fixed = ["station_id"]
+  fixed = [
+    "station_id", "high_mv", "low_mv", "hold_ms", "max_gap_ms", "state", "last_sample_at",
+    "high_since", "low_since", "event_count",
+  ]
 }
 
 pub type Events {}

@@ -1,9 +1,12 @@
 import sql
 import tasks
 import server/db
-import server/scenarios { anonymous, kill, start }
+import server/scenarios { anonymous, kill, set_peer, start }
 import server/test_db
-import ./main { add_station, high, issue_key, low, set_up, start_of_march, upload, with_server }
+import ./main {
+  add_station, high, issue_key, low, set_up, start_of_march, try_add_dock, upload, usual_rule,
+  with_server,
+}
 
 with scenarios
 
@@ -110,6 +113,45 @@ test "overlapping batches that race give the events of the longest" {
       simulate(only: [], () => tasks.map_index(3, i => upload(station, readings[..2 * i + 2])))
     expect replies.sum(reply => reply.int_at("accepted")) == 6
     expect saved_kinds() == "attach detach attach"
+  })
+}
+
+test "a new rule that races an upload comes before it or after it, and neither is lost" {
+  with_server(() => {
+    (olga, station) = set_up()
+    slower = usual_rule.replace("200", "300")
+    docks = List.filled_by(30, i => try_add_dock(olga, 1, "{i}").int_at("id"))
+
+    // Each dock's two requests are half a round trip to the database further apart than the last's.
+    set_peer("sql", :slow(10ms))
+    var outcomes = docks.map(id => {
+      lead = 5ms * (id - 16)
+      _ = tasks.all(
+        () => {
+          _ = tasks.sleep(max(lead, 0s))
+          expect olga.put("/docks/{id}/rule", slower).json_at("rule") == slower
+        },
+        () => {
+          _ = tasks.sleep(max(-lead, 0s))
+          expect upload(station, [(0, high), (200, high), (300, high), (400, low)], id)
+              .int_at("accepted")
+            == 4
+        },
+      )
+
+      // The last sample began a hold, which goes on only if the rule came first.
+      _ = upload(station, [(700, low), (1000, low)], id)
+      expect olga.get("/docks/{id}").json_at("rule") == slower
+      events = olga.get("/docks/{id}/events")
+      "{events.text_at("items.0.at")} {events.text_at("items.1.at")}".replace(
+        "2027-03-01T00:00:",
+        "",
+      )
+    })
+
+    outcomes.sort()
+    outcomes.dedup()
+    expect outcomes == ["00.200Z 01.000Z", "00.300Z 00.700Z"]
   })
 }
 
