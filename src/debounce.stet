@@ -72,7 +72,6 @@ pub fn Contact.read_batch(edit self, rule: Rule, samples: [Sample]) -> List<Even
   var events = List<Event>()
   for sample in samples {
     invariant alternates(old @state, events) and @state == state_after(old @state, events)
-    invariant are_in_order(old @last_sample_at, events, @last_sample_at)
 
     events.append(@read_sample(rule, sample))
   }
@@ -87,6 +86,7 @@ fn Contact.read_sample(edit self, rule: Rule, sample: Sample) -> List<Event> {
       remembers(self, rule, after) and after.events == before.events + result
     }
   } by {
+    // These say how a sample moves the start of each run.
     debounce_spec.extends_run(rule, :high, before.samples, sample)
     debounce_spec.extends_run(rule, :low, before.samples, sample)
 

@@ -47,6 +47,7 @@ pub proof fn sample_keeps_consistent(before: History, rule: Rule, sample: Sample
 pub proof fn batch_keeps_consistent(before: History, rule: Rule, batch: [Sample]) {
   claim if is_consistent(before) { is_consistent(after_batch(before, rule, batch)) }
 
+  // By induction, a sample at a time.
   if batch.last() is some(sample) {
     earlier = batch[..batch.size - 1]
     batch_keeps_consistent(before, rule, earlier)

@@ -94,7 +94,7 @@ spec fn DockRows.stand_for(self, history: History) -> Bool {
     and sums_up(@latest, history.events)
 }
 
-// So `agree` never turns away an upload for a dock that only this module has changed.
+// `agree` never turns away an upload for a dock that only this module has changed.
 pub proof fn right_rows_agree(rows: DockRows, history: History) {
   claim if rows.stand_for(history) { rows.agree() }
 }

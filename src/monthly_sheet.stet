@@ -77,6 +77,8 @@ fn share_of(dock: Dock, start: Cutoff, end: Cutoff) -> Share {
     }
   } by {
     period = Period { from: start.time, to: end.time }
+
+    // Each share is a difference of running totals, and the two together fit in the period.
     if history.last_sample_at is some(last) {
       dock_time_spec.share_is_a_difference(period, :attached, history.events, last)
       dock_time_spec.share_is_a_difference(period, :detached, history.events, last)
