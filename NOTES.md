@@ -16,10 +16,12 @@
 5. A resent batch adds no events and no dock time.
 6. A dock's state and its events are saved together or not at all.
 7. A station's key can only upload, and only for that station's own docks.
+8. Dock time that has been counted never changes, and a sheet has all of a batch or none of it.
 
 ## Other rules
 - A new rule applies from the next sample. It keeps the dock's state and past events, and starts any hold again. Sending the rule that a dock already has changes nothing.
 - A dock `is_silent` if it has no samples, or its newest is older than its allowed interval plus 5 minutes, which leaves time for a batch to arrive.
 - A gap adds no `unknown` event if the dock is unknown already.
+- If another program leaves a dock's state at odds with its latest event, its uploads fail with 500 until the rows are put right. An upload never builds on them.
 - A name has 1 to 100 characters. A station's is unique, and a dock's is unique in its station. Neither can be renamed or deleted, and events are kept for good. Samples aren't kept.
 - Only ADMIN_NAME and ADMIN_PASSWORD add an operator, once for each name. If a password is lost, start the server with a new name.
