@@ -1,0 +1,22 @@
+# Reviews
+
+## 2027-01-07: independent review
+Tried on the built server and Postgres 15:
+- A separately written model, over 150 docks, 45,000 samples and 47 monthly sheets. Three senders raced for each dock on two servers, while one server was killed and the database's connections were cut. The database had an odd time zone, date style and default isolation. Every event and every cell agreed.
+- Times with nanoseconds, offsets and a leap second; the largest and smallest rules and voltages; odd names, ids, months and cursors; and README.md's example.
+- A dock with a million events, a sheet of 300,000 docks (2 s), 300 full batches at once, 600 uploads that stall in mid-body, and revoking a key that's busy uploading.
+- Another program editing, deleting, truncating and inserting rows, and a second operator.
+
+### Bugs
+1. **A dashboard key outlives its revocation if another operator issued it.** As olga, `POST /dashboard/key`. Her password is lost, so restart with `ADMIN_NAME=pia`, as NOTES.md says. As pia, `POST /dashboard/key` or `DELETE /dashboard/key`. Olga's key should now get 401, since README.md says that these end the last key, as they do for a station's. They answer 201 and 204, and her key goes on reading every dock, event and sheet. Without her password, no route can end it.
+
+### For the owner to decide
+Each of these was tried. The program does what README.md or NOTES.md says, and SPEC.md doesn't settle it. The most harmful is first.
+1. **Should a lost batch count if it's resent after a later one?** Of three one-minute batches sent in the order 1, 3, 2, the second gets 200 with `ignored: 60`, just like a harmless resend. A 40-second removal in it is never shown, and the minute stays unknown. This is safe only if stations wait for each 200 before they send the next batch. Otherwise the service would have to keep samples and rewrite events, or at least report the loss.
+2. **Should it be possible to remove an operator?** After a new operator is added, the old one's password and sessions still work, and can revoke or replace every key. That's harmless for a forgotten password, but someone who has left, or who has stolen a password and changed it, can't be shut out. Nor does a new password end the station keys that a thief has issued.
+3. **What should happen when a station's clock is set back?** After a sample that was 4 minutes ahead, the next 200 seconds of true samples got 200 and were ignored, and the dock showed `attached` and not silent while it was empty. If the step, or a repeated time, is inside a batch, all of it gets 400 on every resend, so the station has to drop or mend it.
+4. **Should a new rule reach back to samples that haven't arrived?** It does. Raising `max_gap_ms` to 2 hours while a station was silent made that hour count as docked. Lowering it while a station had an hour of samples waiting made that hour unknown. Neither can be undone. The alternative is to apply a rule from the time when it was set.
+5. **Should a station that goes quiet for good get an `unknown` event?** It gets none, so a dashboard that follows only `state` or the events shows the scanner as docked for ever. It has to look at `is_silent` too. Likewise, a sheet doesn't say that a station still has samples to send, so a past month's figures can still grow.
+6. **Should a station have a quota?** With `hold_ms: 0` and a `max_gap_ms` shorter than its sampling interval, one key saved a million events (280 MB) in 37 s, and events can't be deleted. Sixty such batches at once kept the dashboard waiting for 7 s.
+7. **Will other programs write to the database?** An event that one inserted was listed, and put 100 made-up hours on the sheet, with no warning until the dock's next event failed with 500. Moving `last_sample_at` a day on added a day, and nothing noticed. Giving them read-only access rules both out.
+8. **Are months in UTC right for the warehouse?** Elsewhere, some hours of a month's first or last day go on the neighboring sheet.
