@@ -2,8 +2,8 @@ import tasks
 import server/scenarios
 import server/test_db
 import ./main {
-  add_station, confirmation, holder_of, issue_key, operator, set_up, try_add_dock, upload,
-  usual_rule, with_server,
+  add_station, confirmation, holder_of, issue_key, operator, second_operator, set_up, try_add_dock,
+  upload, usual_rule, with_server,
 }
 
 with scenarios
@@ -74,5 +74,20 @@ test "a dashboard's key ends when it's replaced or revoked, and stations' keys d
     expect olga.delete("/dashboard/key").status() == 204
     expect dashboards.all(client => client.get("/docks").status() == 401)
     expect upload(station, []).status() == 200
+  })
+}
+
+test "a new operator can end the dashboard's key that the last one issued" {
+  with_server(() => {
+    dashboard = holder_of(operator().post("/dashboard/key", confirmation), "dashboard")
+    pia = second_operator()
+    expect dashboard.get("/docks").status() == 200
+    if each(true, false) {
+      expect pia.delete("/dashboard/key").status() == 204
+    } else {
+      expect pia.post("/dashboard/key", confirmation).status() == 201
+    }
+
+    expect dashboard.get("/docks").status() == 401
   })
 }

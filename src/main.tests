@@ -4,7 +4,7 @@ import csv
 import json
 import time
 import server/db { Schema }
-import server/scenarios { Reply, TestClient, anonymous, as_user }
+import server/scenarios { Reply, TestClient, anonymous, as_user, start }
 import server/test_db
 import ./debounce { Sample }
 
@@ -18,6 +18,13 @@ pub fn try_login(password: Str) -> Reply {
 }
 
 pub fn operator() -> TestClient { as_user("olga").with_login(try_login("the first password")) }
+
+// Restarts the server with a new ADMIN_NAME. Pia's password is the same as Olga's.
+pub fn second_operator() -> TestClient {
+  start(["ADMIN_NAME=pia", "ADMIN_PASSWORD=the first password"])
+  login = anonymous().post("/login", `{"name":"pia","password":"the first password"}`)
+  as_user("pia").with_login(login)
+}
 
 pub fn add_station(by: TestClient, name: Str) -> Int {
   by.post("/stations", json.object().put("name", name).finish()).int_at("id")
