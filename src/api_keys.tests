@@ -1,5 +1,6 @@
+import json
 import tasks
-import server/scenarios
+import server/scenarios { TestClient, as_user, set_peer }
 import server/test_db
 import ./main {
   add_station, confirmation, holder_of, issue_key, operator, second_operator, set_up, try_add_dock,
@@ -89,5 +90,84 @@ test "a new operator can end the dashboard's key that the last one issued" {
     }
 
     expect dashboard.get("/docks").status() == 401
+  })
+}
+
+// ## Keys belong to the warehouse, whichever operator issues them
+
+table Holder | path: Str {
+  bay_1      | "/stations/1/key"
+  bay_2      | "/stations/2/key"
+  dashboard  | "/dashboard/key"
+}
+
+// Returns two operators, for two stations that each have one dock.
+fn set_up_for_two() -> List<TestClient> {
+  olga = operator()
+  for name in ["Bay 1", "Bay 2"] { _ = try_add_dock(olga, add_station(olga, name), "A") }
+
+  [olga, second_operator()]
+}
+
+fn Holder.status_with(self, key: TestClient) -> Int {
+  match self {
+    :bay_1 => upload(key, [], dock_id: 1).status()
+    :bay_2 => upload(key, [], dock_id: 2).status()
+    :dashboard => key.get("/docks").status()
+  }
+}
+
+type OperatorIndex = Int where 0 <= it <= 1
+type Action = issue(Holder) | revoke(Holder) | change_password
+type Actions = List<(OperatorIndex, Action)> where it.size <= 10
+
+data Issued { holder: Holder, by: Int, key: TestClient, is_live: Bool = true }
+
+fn end_keys(edit keys: List<Issued>, is_ended: fn(Issued) -> Bool) {
+  for edit issued in keys {
+    if is_ended(issued) { issued.is_live = false }
+  }
+}
+
+test "a key works until any operator replaces or revokes it, and never after" (actions: Actions) {
+  set_time_limit(5m)
+  with_server(() => {
+    var operators = set_up_for_two(), keys = List<Issued>()
+    var passwords = List.filled(2, Text("the first password"))
+    for turn, (by, action) in actions {
+      confirmed = json.object().put("password", passwords[by])
+      match action {
+        :issue(holder) => {
+          key = holder_of(operators[by].post(holder.path, confirmed.finish()))
+          end_keys(edit keys, issued => issued.holder == holder)
+          keys.push(Issued { holder, by, key })
+        }
+        :revoke(holder) => {
+          expect operators[by].delete(holder.path).status() == 204
+          end_keys(edit keys, issued => issued.holder == holder)
+        }
+        :change_password => {
+          passwords[by] = "the password of turn {turn}"
+          change = confirmed.put("new_password", passwords[by]).finish()
+          operators[by] = as_user("operator{by}").with_login(operators[by].put("/password", change))
+          end_keys(edit keys, issued => issued.holder == :dashboard and issued.by == by)
+        }
+      }
+
+      for issued in keys {
+        expect issued.holder.status_with(issued.key) == if issued.is_live { 200 } else { 401 }
+      }
+    }
+  })
+}
+
+test "two operators who issue a key at once leave only one that works" {
+  with_server(() => {
+    (operators, holder) = (set_up_for_two(), each(Holder.all))
+
+    // With a slow database, the two transactions overlap.
+    set_peer("sql", :slow(10ms))
+    keys = tasks.map_index(2, by => holder_of(operators[by].post(holder.path, confirmation)))
+    expect keys.map(key => holder.status_with(key)).sorted() == [200, 401]
   })
 }
