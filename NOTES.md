@@ -17,6 +17,7 @@
 6. A dock's state and its events are saved together or not at all.
 7. A station's key can only upload, and only for that station's own docks.
 8. Dock time that has been counted never changes, and a sheet has all of a batch or none of it.
+9. Each station, and the dashboard, has at most one key. Any operator can replace or revoke it, whoever issued it.
 
 ## Other rules
 - A new rule applies from the next sample. It keeps the dock's state and past events, and starts any hold again. Sending the rule that a dock already has changes nothing.

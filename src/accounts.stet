@@ -26,7 +26,8 @@ fn log_out(operator: Operator, request: Request) -> Response {
 
 data PasswordChange is Json { password: Password, new_password: Password }
 
-// This ends the operator's sessions and their dashboard's key. The reply has a new session's token.
+// This ends the operator's sessions, and the dashboard's key if they issued it. The reply has a new
+// session's token.
 fn change_password(operator: Operator, request: Request, change: PasswordChange) -> Response {
   members.new_password(
     request,

@@ -44,7 +44,8 @@ fn revoke_station_key(operator: Operator, edit tx: Tx, id: Int) {
   api_keys_sql.revoke_device_keys(edit tx, "{station.id}")
 }
 
-// This lets a dashboard read without holding an operator's password. Each operator has one.
+// This lets a dashboard read without holding an operator's password. As with a station, there's one
+// key, whichever operator issues it.
 fn issue_dashboard_key(
   operator: Operator,
   request: Request,
@@ -57,9 +58,15 @@ fn issue_dashboard_key(
   })
 }
 
+// The dashboard has no row to lock, so its key has an advisory lock. The number is arbitrary.
+const dashboard_key_lock = 486_401
+
+// The key is saved as its issuer's, so that it ends with their password, and that may be anyone.
 fn revoke_dashboard_key(operator: Operator, edit tx: Tx) {
-  tx.lock(operator.caller.owner())
-  api_keys_sql.revoke_member_keys(edit tx, operator.caller.id)
+  tx.execute("select pg_advisory_xact_lock({dashboard_key_lock})")
+  for issuer in tx.all<Text>("select id from {access.operators_for(operator)}") {
+    api_keys_sql.revoke_member_keys(edit tx, issuer)
+  }
 }
 
 fn issue(operator: Operator, edit tx: Tx, label: Str, rights: api_keys_sql.Rights) -> Response {
