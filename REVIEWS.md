@@ -8,7 +8,7 @@ Tried on the built server and Postgres 15:
 - Another program editing, deleting, truncating and inserting rows, and a second operator.
 
 ### Bugs
-1. **A dashboard key outlives its revocation if another operator issued it.** As olga, `POST /dashboard/key`. Her password is lost, so restart with `ADMIN_NAME=pia`, as NOTES.md says. As pia, `POST /dashboard/key` or `DELETE /dashboard/key`. Olga's key should now get 401, since README.md says that these end the last key, as they do for a station's. They answer 201 and 204, and her key goes on reading every dock, event and sheet. Without her password, no route can end it.
+1. **A dashboard key outlives its revocation if another operator issued it.** (Since fixed.) As olga, `POST /dashboard/key`. Her password is lost, so restart with `ADMIN_NAME=pia`, as NOTES.md says. As pia, `POST /dashboard/key` or `DELETE /dashboard/key`. Olga's key should now get 401, since README.md says that these end the last key, as they do for a station's. They answer 201 and 204, and her key goes on reading every dock, event and sheet. Without her password, no route can end it.
 
 ### For the owner to decide
 Each of these was tried. The program does what README.md or NOTES.md says, and SPEC.md doesn't settle it. The most harmful is first.
