@@ -1,18 +1,7 @@
 # Notes
 
 ## Open questions about the spec
-REVIEWS.md has examples of what these answers can cost, for the owner to decide on.
-
-- **Does a dock that comes out of unknown get an event?** Yes. Once the voltage has held for the hold time, it gets an attach or a detach with that time, even if it was in the same state before the gap. So an attach after an unknown means "seen docked", and needn't mean that someone put a scanner in just then.
-- **What about a batch that was really lost, and is resent after a later one?** A sample that's no newer than the dock's newest is ignored, since events that have been shown are never rewritten. The hole stays a hole. So a station has to wait for each batch's 200 before it sends the next.
-- **What if a station's clock is set back?** Its samples are ignored until their times pass the dock's newest, since they look resent.
-- **Which rule judges a sample that was taken before the rule changed?** The one that the dock has when the sample arrives. That also decides whether the pause before it was a gap.
-- **Is a dock unknown as soon as its station goes quiet?** No. The station may still send samples that it has kept, so a gap is only recorded when the sample after it arrives. Until then the dock shows its last state with `is_silent`, and earns no dock time.
-- **Is a voltage exactly on a threshold past it?** No. It counts as between the thresholds.
-- **Which scanner was it?** Samples don't say, so events and dock time belong to the dock.
-- **Whose month is it?** Months are in UTC, since the spec names no time zone.
-- **Can an operator be removed?** No, since the spec doesn't mention operators. Adding a new one leaves the old one's password and sessions working.
-- **How much may a station store?** There's no limit.
+None.
 
 ## Rules that must always hold
 1. A bounce is never an event: a dock attaches or detaches only after the voltage has stayed past the opposite threshold for the whole hold time. When it has, the event isn't missed.
@@ -24,11 +13,23 @@ REVIEWS.md has examples of what these answers can cost, for the owner to decide 
 7. A station's key can only upload, and only for that station's own docks.
 8. Dock time that has been counted never changes, and a sheet has all of a batch or none of it.
 9. Each station, and the dashboard, has at most one key. Any operator can replace or revoke it, whoever issued it.
+10. A sample that the dock has taken is never reported lost, and one that falls in a recorded gap always is.
+11. Where a station splits valid samples into batches never changes the events, the dock time or the sum of its receipts.
+12. A removed operator can do nothing more, and at least one operator always remains.
 
 ## Other rules
+- A dock that comes out of unknown gets an attach or a detach once the voltage has held, even if it was in the same state before the gap. So that attach means "seen docked", and needn't mean that someone put a scanner in just then.
+- A voltage exactly on a threshold isn't past it.
+- A batch is read as if its samples had come one at a time, in the order given. A sample that's no newer than the newest so far is ignored. So after a station's clock is set back, its samples are ignored until it catches up.
+- An ignored sample is also `lost` if it's earlier than the dock's first sample, or strictly inside a gap, even one that gave no event. It changes nothing, and is reported again each time that it's sent.
+- A sample is judged by the rule that the dock has when it arrives. That also decides, for good, whether the pause before it was a gap.
 - A new rule applies from the next sample. It keeps the dock's state and past events, and starts any hold again. Sending the rule that a dock already has changes nothing.
+- A quiet station gets no event, since it may still send samples that it has kept. Its dock keeps its last state and earns no dock time, and the gap is recorded when the next sample arrives.
 - A dock `is_silent` if it has no samples, or its newest is older than its allowed interval plus 5 minutes, which leaves time for a batch to arrive.
 - A gap adds no `unknown` event if the dock is unknown already.
-- If another program leaves a dock's state at odds with its latest event, its uploads fail with 500 until the rows are put right. An upload never builds on them.
-- A name has 1 to 100 characters. A station's is unique, and a dock's is unique in its station. Neither can be renamed or deleted, and events are kept for good. Samples aren't kept.
+- Events and dock time belong to the dock, and not to a scanner. Months are in UTC.
+- Other programs may only read the database. If one leaves a dock's state at odds with its latest event, its uploads fail with 500 until the rows are put right. An upload never builds on them.
+- A name has 1 to 100 characters. A station's is unique, and a dock's is unique in its station. Neither can be renamed or deleted, and events are kept for good. Samples aren't kept. There's no quota.
 - Only ADMIN_NAME and ADMIN_PASSWORD add an operator, once for each name. If a password is lost, start the server with a new name.
+- Any operator can remove any other, with their own password. That ends the other's login, their sessions and any dashboard key that they issued, but not the station keys that they issued. ADMIN_NAME doesn't bring them back.
+- A removal checks the password before the name, so a wrong password gets 403 whatever the name is.
