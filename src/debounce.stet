@@ -2,8 +2,8 @@
 import json { Json }
 import sql { Row }
 import ./debounce_spec {
-  History, after_batch, after_sample, alternates, are_covered, are_in_order, is_witnessed,
-  remembers, state_after,
+  History, after_batch, after_sample, alternates, are_covered, are_in_order, ignored_times,
+  is_witnessed, remembers, state_after,
 }
 
 pub type State = unknown | attached | detached
@@ -46,37 +46,44 @@ pub data Contact is Row {
 }
 
 // A sample that isn't new is ignored, which is why a batch can be resent.
-pub fn Contact.is_new(self, sample: Sample) -> Bool {
-  sample.at > (@last_sample_at else return true)
-}
+fn Contact.is_new(self, sample: Sample) -> Bool { sample.at > (@last_sample_at else return true) }
 
-// Runs a batch through the rule, and returns the events that it causes, oldest first.
-pub fn Contact.read_batch(edit self, rule: Rule, samples: [Sample]) -> List<Event> {
-  // The state and the events are exactly those that the spec gives, whatever came before.
+// What a dock made of some samples. `events` is oldest first.
+pub data Outcome { events: List<Event> = [], ignored: List<Moment> = [] }
+
+// Runs a batch through the rule, a sample at a time and in the order given.
+pub fn Contact.read_batch(edit self, rule: Rule, samples: [Sample]) -> Outcome {
+  // The state and the outcome are exactly those that the spec gives, whatever came before.
   claim every before: History {
     if remembers(old self, rule, before) {
       after = after_batch(before, rule, samples)
-      remembers(self, rule, after) and after.events == before.events + result
+      remembers(self, rule, after)
+        and after.events == before.events + result.events
+        and result.ignored == ignored_times(before, rule, samples)
     }
   }
 
-  claim alternates(old @state, result) and @state == state_after(old @state, result)
-  claim are_in_order(old @last_sample_at, result, @last_sample_at)
-  claim every event in result { is_witnessed(rule, event, samples) }
+  claim alternates(old @state, result.events) and @state == state_after(old @state, result.events)
+  claim are_in_order(old @last_sample_at, result.events, @last_sample_at)
+  claim every event in result.events { is_witnessed(rule, event, samples) }
 
   // A batch is covered once it's been read, and stays so, since `last_sample_at` never goes back.
   // Reading it again then does nothing, under any rule.
   claim are_covered(samples, @last_sample_at)
-  claim if are_covered(samples, old @last_sample_at) { result.is_empty() and self == old self }
-
-  var events = List<Event>()
-  for sample in samples {
-    invariant alternates(old @state, events) and @state == state_after(old @state, events)
-
-    events.append(@read_sample(rule, sample))
+  claim if are_covered(samples, old @last_sample_at) {
+    result.events.is_empty() and result.ignored.size == samples.size and self == old self
   }
 
-  events
+  var outcome = Outcome {}
+  for sample in samples {
+    invariant alternates(old @state, outcome.events)
+      and @state == state_after(old @state, outcome.events)
+
+    if not @is_new(sample) { outcome.ignored.push(sample.at) }
+    outcome.events.append(@read_sample(rule, sample))
+  }
+
+  outcome
 }
 
 fn Contact.read_sample(edit self, rule: Rule, sample: Sample) -> List<Event> {

@@ -10,7 +10,7 @@ fn samples_of(readings: [(Int, Int)]) -> List<Sample> {
 
 fn events_of(readings: [(Int, Int)], rule: Rule = usual) -> Text {
   var contact = Contact {}
-  events = contact.read_batch(rule, samples_of(readings))
+  events = contact.read_batch(rule, samples_of(readings)).events
   events.map(event => "{event.kind.name} {event.at.ms()}").join(", ")
 }
 
@@ -64,15 +64,15 @@ test "the longest hold and interval don't overflow" {
   })
 
   var contact = Contact {}
-  expect contact.read_batch(rule, ends).is_empty()
+  expect contact.read_batch(rule, ends).events.is_empty()
 }
 
 test "a resent batch adds nothing, even with samples of the next one" {
   batch = samples_of([(0, high), (200, high), (900, low), (1000, low)])
   var contact = Contact {}
-  expect contact.read_batch(usual, batch).size == 2
+  expect contact.read_batch(usual, batch).events.size == 2
   before = contact
-  expect contact.read_batch(usual, batch).is_empty() and contact == before
-  expect contact.read_batch(usual, batch + samples_of([(1100, low)]))
+  expect contact.read_batch(usual, batch).events.is_empty() and contact == before
+  expect contact.read_batch(usual, batch + samples_of([(1100, low)])).events
     == [Event { kind: :detach, at: Moment.from_ms(1100) }]
 }

@@ -71,6 +71,14 @@ pub spec fn after_batch(before: History, rule: Rule, batch: [Sample]) -> History
   after_sample(after_batch(before, rule, batch[..batch.size - 1]), rule, sample)
 }
 
+// The times of the samples that were no newer than the newest when their turn came.
+pub spec fn ignored_times(before: History, rule: Rule, batch: [Sample]) -> [Moment] {
+  sample = batch.last() else return []
+  earlier = batch[..batch.size - 1]
+  is_ignored = is_no_later(sample.at, after_batch(before, rule, earlier).last_sample_at)
+  ignored_times(before, rule, earlier) + if is_ignored { [sample.at] } else { [] }
+}
+
 // ## What must never go wrong, whatever the rule says
 
 // No event repeats the one before it, and the first changes the state that the dock began in.
@@ -106,11 +114,6 @@ pub spec fn is_witnessed(rule: Rule, event: Event, samples: [Sample]) -> Bool {
 // The samples are all covered by what a dock has read up to `last_sample_at`.
 pub spec fn are_covered(samples: [Sample], last_sample_at: Moment?) -> Bool {
   every sample in samples { is_no_later(sample.at, last_sample_at) }
-}
-
-// Each sample is later than the one before it.
-pub spec fn is_rising(samples: [Sample]) -> Bool {
-  every i in 1..samples.size { samples[i - 1].at < samples[i].at }
 }
 
 // ## How a Contact stands for a History
@@ -167,6 +170,9 @@ pub proof fn history_can_begin(contact: Contact, rule: Rule) {
 pub proof fn splitting_is_harmless(before: History, rule: Rule, first: [Sample], second: [Sample]) {
   claim after_batch(after_batch(before, rule, first), rule, second)
     == after_batch(before, rule, first + second)
+  claim ignored_times(before, rule, first)
+      + ignored_times(after_batch(before, rule, first), rule, second)
+    == ignored_times(before, rule, first + second)
 }
 
 // It's enough to time the hold from the start of the last run.
@@ -194,18 +200,8 @@ pub proof fn extends_run(rule: Rule, threshold: Threshold, samples: [Sample], sa
     }
 }
 
-// Of a batch that's in order, the rule takes just the samples that are newer than the dock's
-// newest.
+// The rule takes every sample that it doesn't ignore.
 pub proof fn takes_new_samples(before: History, rule: Rule, batch: [Sample]) {
-  claim if is_rising(batch) {
-    after = after_batch(before, rule, batch)
-    ignored = batch.count(sample => is_no_later(sample.at, before.last_sample_at))
-    after.samples.size == before.samples.size + batch.size - ignored
-      and after.last_sample_at
-        == if batch.last() is some(last) and not is_no_later(last.at, before.last_sample_at) {
-          some(last.at)
-        } else {
-          before.last_sample_at
-        }
-  }
+  claim after_batch(before, rule, batch).samples.size
+    == before.samples.size + batch.size - ignored_times(before, rule, batch).size
 }

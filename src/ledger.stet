@@ -5,8 +5,8 @@ import sql { Row }
 import server/db { Tx }
 import server/db_group
 import ./access { Operator, Uploader }
-import ./debounce { Contact, Event, Rule, Sample }
-import ./debounce_spec { History, after_batch, are_covered, is_no_later, is_rising, remembers }
+import ./debounce { Contact, Event, Outcome, Rule, Sample }
+import ./debounce_spec { History, after_batch, are_covered, ignored_times, remembers }
 import ./dock_time { Entry }
 import ./dock_time_spec { follow_on, is_consistent, sums_up }
 
@@ -165,21 +165,15 @@ fn Upload.apply(edit self, station_id: Int, samples: [Sample]) -> Receipt {
 
   claim if fails { identical(self, old self) }
 
-  // The receipt counts the samples that were new, the rest, and the events that are saved.
-  claim if succeeds and old @stored.dock is some(dock) {
-    newest = dock.contact.last_sample_at
-    result.ignored == samples.count(sample => is_no_later(sample.at, newest))
-      and result.accepted + result.ignored == samples.size
-      and result.new_events == @new_events.size
+  // The receipt counts the samples that the rule took, the rest, and the events that are saved.
+  claim if succeeds {
+    result.accepted + result.ignored == samples.size and result.new_events == @new_events.size
   }
 
-  // If the batch is in order, as the route makes sure, those are the samples that the rule took.
   claim every before: History {
-    if succeeds
-        and is_rising(samples)
-        and old @stored.dock is some(dock)
-        and remembers(dock.contact, dock.rule, before) {
+    if succeeds and old @stored.dock is some(dock) and remembers(dock.contact, dock.rule, before) {
       after_batch(before, dock.rule, samples).samples.size == before.samples.size + result.accepted
+        and result.ignored == ignored_times(before, dock.rule, samples).size
     }
   } by {
     if old @stored.dock is some(dock) {
@@ -197,8 +191,7 @@ fn Upload.apply(edit self, station_id: Int, samples: [Sample]) -> Receipt {
   edit dock = @stored.dock else fail error.not_found()
   if dock.station_id != station_id { fail error.not_found() }
 
-  accepted = samples.count(sample => dock.contact.is_new(sample))
-  events = dock.contact.read_batch(dock.rule, samples)
+  Outcome { events, ignored } = dock.contact.read_batch(dock.rule, samples)
 
   // The new events are in order after the old ones, which is all that their totals depend on.
   prove every before: History {
@@ -216,7 +209,7 @@ fn Upload.apply(edit self, station_id: Int, samples: [Sample]) -> Receipt {
   }
 
   @new_events = dock.number(edit @stored.latest, events)
-  Receipt { accepted, ignored: samples.size - accepted, new_events: events.size }
+  Receipt { accepted: samples.size - ignored.size, ignored: ignored.size, new_events: events.size }
 }
 
 fn DockRows.tables(edit self, edit tables: db_group.Tables) {

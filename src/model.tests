@@ -122,6 +122,7 @@ type Repeats = Int where 1 <= it <= 3
 
 type Action =
   | take_samples(Pause, Voltage, Repeats)
+  | set_clock_back(Pause, Repeats)
   | send
   | lose
   | resend_all
@@ -166,6 +167,7 @@ fn Dock.act(edit self, operator: TestClient, action: Action) {
       @now += pause.micros(@model.rule)
       @taken.push((@now, voltage.mv))
     }
+    :set_clock_back(pause, repeats) => @now -= repeats * pause.micros(@model.rule)
     :send => @send_from(@first_unsent)
     :resend_all => @send_from(0)
     :lose => @first_unsent = @taken.size

@@ -6,7 +6,6 @@ import server/http { SignedIn }
 import server/verbs { Verbs }
 import ./access
 import ./debounce { Sample }
-import ./debounce_spec { is_rising }
 import ./ledger { Receipt }
 
 pub fn add_routes(edit router: http.Router<Text>) {
@@ -24,23 +23,15 @@ data Batch is Json { samples: Samples }
 const max_clock_lead = 5m
 
 fn check_times(samples: [Sample], now: Moment) {
-  // A batch is accepted exactly when its times are from 1970 to 5 minutes ahead, and in order.
+  // A batch is accepted exactly when its times are from 1970 to 5 minutes ahead.
   claim succeeds
-    == (every sample in samples { 0 <= sample.at.micros() <= now.micros() + 5m.micros() }
-      and is_rising(samples))
+    == every sample in samples { 0 <= sample.at.micros() <= now.micros() + 5m.micros() }
 
   error.check(
     samples.all(sample => Moment.epoch() <= sample.at <= now + max_clock_lead),
     "A sample is from before 1970, or over 5 minutes in the future.",
     code: "bad_clock",
   )
-  for i in 1..samples.size {
-    error.check(
-      samples[i - 1].at < samples[i].at,
-      "Each sample must be later than the one before it.",
-      code: "out_of_order",
-    )
-  }
 }
 
 fn receive_batch(caller: SignedIn<Text>, edit tx: Tx, id: Int, batch: Batch) -> Receipt {

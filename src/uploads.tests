@@ -1,8 +1,11 @@
+import csv
+import json
 import sql
 import tasks
 import server/db
-import server/scenarios { anonymous, kill, set_peer, start }
+import server/scenarios { TestClient, anonymous, kill, set_peer, start }
 import server/test_db
+import ./debounce { Event }
 import ./main {
   add_station, high, issue_key, low, set_up, start_of_march, try_add_dock, upload, usual_rule,
   with_server,
@@ -12,6 +15,28 @@ with scenarios
 
 fn saved_kinds() -> Text {
   test_db.rows("select kind from event order by number").map(row => row[0] else "null").join(" ")
+}
+
+// Some tests count in seconds from 08:00 on the first of December, with a rule to match.
+const rule_in_seconds: Str = `{"high_mv":3000,"low_mv":1000,"hold_ms":2000,"max_gap_ms":5000}`
+const december_ms = (8 - 90 * 24) * 3_600_000
+
+fn at_seconds(seconds: [Int], mv: Int = high) -> List<(Int, Int)> {
+  seconds.map(second => (december_ms + second * 1000, mv))
+}
+
+fn each_second(first: Int, last: Int, mv: Int = high) -> List<(Int, Int)> {
+  at_seconds(List.filled_by(last - first + 1, i => first + i), mv)
+}
+
+fn events_of(viewer: TestClient) -> Text {
+  start_time = start_of_march() + Duration.from_ms(december_ms)
+  events = json.decode<List<Event>>(viewer.get("/docks/1/events").json_at("items"))
+  events.map(event => "{event.kind.name} {(event.at - start_time).float_seconds()}").join(", ")
+}
+
+fn docked_seconds(viewer: TestClient) -> Text {
+  csv.rows(viewer.get("/dock-time/2026-12").body, ',')[1][3]
 }
 
 test "a hold carries on into the next batch, even after a restart" {
@@ -75,10 +100,34 @@ test "a batch with bad times is refused whole, and doesn't block later ones" {
     minutes_after_nine = (9 * 60 + 6) * 60_000
     expect upload(station, [(0, high), (minutes_after_nine, high)]).text_at("code") == "bad_clock"
     expect upload(station, [(-(1 << 41), high)]).text_at("code") == "bad_clock"
-    expect upload(station, [(200, high), (0, high)]).text_at("code") == "out_of_order"
-    expect upload(station, [(0, high), (0, low)]).text_at("code") == "out_of_order"
+    expect upload(station, [(0, high), (minutes_after_nine, high), (1, high)]).text_at("code")
+      == "bad_clock"
     expect upload(station, [(0, high), (minutes_after_nine - 120_000, high)]).int_at("accepted")
       == 2
+  })
+}
+
+test "a clock step inside a batch costs only the samples that aren't newer" {
+  with_server(() => {
+    (olga, station) = set_up(rule_in_seconds)
+    batch = each_second(0, 3) + each_second(2, 3, low) + each_second(4, 5)
+    expect upload(station, batch).body == `{"accepted":6,"ignored":2,"new_events":1}`
+    expect events_of(olga) == "attach 2" and docked_seconds(olga) == "3"
+    expect upload(station, batch).body == `{"accepted":0,"ignored":8,"new_events":0}`
+  })
+}
+
+test "a batch isn't sorted, and a bad time among ignored samples still refuses it whole" {
+  with_server(() => {
+    (olga, station) = set_up(rule_in_seconds)
+    expect upload(station, at_seconds([0, 1, 2, 20, 10, 21, 22])).body
+      == `{"accepted":6,"ignored":1,"new_events":3}`
+    expect events_of(olga) == "attach 2, unknown 2, attach 22"
+
+    in_1969 = -57 * 365 * 86_400
+    refused = upload(station, at_seconds([23, in_1969, 24]))
+    expect refused.status() == 400 and refused.text_at("code") == "bad_clock"
+    expect olga.get("/docks/1").text_at("last_sample_at") == "2026-12-01T08:00:22.000Z"
   })
 }
 
