@@ -55,9 +55,14 @@ Docks is tables.Shared {
 pub type Events {}
 Events is tables.Shared { name = "event" }
 
+pub type Holes {}
+Holes is tables.Shared { name = "hole" }
+
 pub fn stations_for(_: Operator) -> sql.Writable<Stations, sql.Everyone> { Stations.rows() }
 pub fn docks_for(_: Operator) -> sql.Writable<Docks, sql.Everyone> { Docks.rows() }
 pub fn operators_for(_: Operator) -> sql.Rows<members_sql.MemberName> { members_sql.member_names() }
+
+pub fn holes_for(_: Uploader) -> sql.Writable<Holes, sql.Everyone> { Holes.rows() }
 
 pub fn visible_stations(_: SignedIn<Text>) -> sql.Rows<Stations> { Stations.rows().read_only() }
 pub fn visible_docks(_: SignedIn<Text>) -> sql.Rows<Docks> { Docks.rows().read_only() }

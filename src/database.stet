@@ -98,5 +98,17 @@ pub Migrations is db.Schema {
           initially deferred for each row execute function check_last_event('dock_id')
         """,
     ).ignorable(),
+    // A dock that already has samples gets no holes for its past, since its first sample and some
+    // of its gaps weren't saved. Only the primary key gives holes in order, so lookups go by that.
+    db.step(
+      "create_hole",
+      """
+        create table hole (
+          dock_id bigint not null references dock,
+          starts_at timestamptz,
+          ends_at timestamptz not null,
+          primary key (dock_id, ends_at))
+        """,
+    ),
   ]
 }

@@ -48,8 +48,12 @@ pub data Contact is Row {
 // A sample that isn't new is ignored, which is why a batch can be resent.
 fn Contact.is_new(self, sample: Sample) -> Bool { sample.at > (@last_sample_at else return true) }
 
-// What a dock made of some samples. `events` is oldest first.
-pub data Outcome { events: List<Event> = [], ignored: List<Moment> = [] }
+// The time strictly between the samples on either side of a gap. The time before a dock's first
+// sample is a hole too, which has no start.
+pub data Hole is Row { starts_at: Moment?, ends_at: Moment }
+
+// What a dock made of some samples. The events and the holes are oldest first.
+pub data Outcome { events: List<Event> = [], holes: List<Hole> = [], ignored: List<Moment> = [] }
 
 // Runs a batch through the rule, a sample at a time and in the order given.
 pub fn Contact.read_batch(edit self, rule: Rule, samples: [Sample]) -> Outcome {
@@ -59,6 +63,7 @@ pub fn Contact.read_batch(edit self, rule: Rule, samples: [Sample]) -> Outcome {
       after = after_batch(before, rule, samples)
       remembers(self, rule, after)
         and after.events == before.events + result.events
+        and after.holes == before.holes + result.holes
         and result.ignored == ignored_times(before, rule, samples)
     }
   }
@@ -71,7 +76,10 @@ pub fn Contact.read_batch(edit self, rule: Rule, samples: [Sample]) -> Outcome {
   // Reading it again then does nothing, under any rule.
   claim are_covered(samples, @last_sample_at)
   claim if are_covered(samples, old @last_sample_at) {
-    result.events.is_empty() and result.ignored.size == samples.size and self == old self
+    result.events.is_empty()
+      and result.holes.is_empty()
+      and result.ignored.size == samples.size
+      and self == old self
   }
 
   var outcome = Outcome {}
@@ -79,7 +87,15 @@ pub fn Contact.read_batch(edit self, rule: Rule, samples: [Sample]) -> Outcome {
     invariant alternates(old @state, outcome.events)
       and @state == state_after(old @state, outcome.events)
 
-    if not @is_new(sample) { outcome.ignored.push(sample.at) }
+    if not @is_new(sample) {
+      outcome.ignored.push(sample.at)
+      continue
+    }
+
+    if @last_sample_at is not some(last) or rule.is_gap(last, sample.at) {
+      outcome.holes.push(Hole { starts_at: @last_sample_at, ends_at: sample.at })
+    }
+
     outcome.events.append(@read_sample(rule, sample))
   }
 
@@ -87,6 +103,8 @@ pub fn Contact.read_batch(edit self, rule: Rule, samples: [Sample]) -> Outcome {
 }
 
 fn Contact.read_sample(edit self, rule: Rule, sample: Sample) -> List<Event> {
+  proved require @is_new(sample)
+
   claim every before: History {
     if remembers(old self, rule, before) {
       after = after_sample(before, rule, sample)
@@ -101,8 +119,6 @@ fn Contact.read_sample(edit self, rule: Rule, sample: Sample) -> List<Event> {
     debounce_spec.longest_run_decides(rule, :high, before.samples, sample)
     debounce_spec.longest_run_decides(rule, :low, before.samples, sample)
   }
-
-  if not @is_new(sample) { return [] }
 
   var events = List<Event>()
   if @last_sample_at is some(last) and rule.is_gap(last, sample.at) {

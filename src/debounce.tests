@@ -76,3 +76,14 @@ test "a resent batch adds nothing, even with samples of the next one" {
   expect contact.read_batch(usual, batch + samples_of([(1100, low)])).events
     == [Event { kind: :detach, at: Moment.from_ms(1100) }]
 }
+
+test "a hole ends at the first sample and after each gap, even one that gives no event" {
+  var contact = Contact {}
+  readings = [(100, middle), (600, middle), (1101, middle), (700, middle), (1102, middle)]
+  outcome = contact.read_batch(usual, samples_of(readings))
+  expect outcome.events.is_empty() and outcome.ignored == [Moment.from_ms(700)]
+  expect outcome.holes == [
+    Hole { starts_at: none, ends_at: Moment.from_ms(100) },
+    Hole { starts_at: Moment.from_ms(600), ends_at: Moment.from_ms(1101) },
+  ]
+}

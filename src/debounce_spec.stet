@@ -1,6 +1,6 @@
 // SPEC.md's rule, written over a dock's whole history and in its own words. debounce.stet is proved
 // to follow it. Nothing here calls that code, so that one slip can't change both.
-import ./debounce { Contact, Event, Rule, Sample, State }
+import ./debounce { Contact, Event, Hole, Rule, Sample, State }
 
 // `samples` has those that were taken since the rule was last set.
 pub spec data History {
@@ -8,6 +8,7 @@ pub spec data History {
   last_sample_at: Moment?,
   samples: List<Sample>,
   events: List<Event>,
+  holes: List<Hole>,
 }
 
 pub type Threshold = high | low
@@ -44,9 +45,9 @@ pub spec fn after_sample(before: History, rule: Rule, sample: Sample) -> History
   if before.last_sample_at is some(last) and sample.at <= last { return before }
 
   last = before.last_sample_at else sample.at
-  is_lost = before.state != :unknown and is_gap(rule, last, sample.at)
-  reset: List<Event> = if is_lost { [Event { kind: :unknown, at: last }] } else { [] }
-  from: State = if is_lost { :unknown } else { before.state }
+  is_reset = before.state != :unknown and is_gap(rule, last, sample.at)
+  reset: List<Event> = if is_reset { [Event { kind: :unknown, at: last }] } else { [] }
+  from: State = if is_reset { :unknown } else { before.state }
 
   samples = before.samples + [sample]
   state: State = if has_held(rule, :high, samples) {
@@ -63,7 +64,16 @@ pub spec fn after_sample(before: History, rule: Rule, sample: Sample) -> History
     [Event { kind: if state == :attached { :attach } else { :detach }, at: sample.at }]
   }
 
-  History { state, last_sample_at: sample.at, samples, events: before.events + reset + change }
+  hole: List<Hole> = if before.last_sample_at is none {
+    [Hole { starts_at: none, ends_at: sample.at }]
+  } else if is_gap(rule, last, sample.at) {
+    [Hole { starts_at: last, ends_at: sample.at }]
+  } else {
+    []
+  }
+
+  events = before.events + reset + change
+  History { state, last_sample_at: sample.at, samples, events, holes: before.holes + hole }
 }
 
 pub spec fn after_batch(before: History, rule: Rule, batch: [Sample]) -> History {
@@ -163,6 +173,7 @@ pub proof fn history_can_begin(contact: Contact, rule: Rule) {
     last_sample_at: contact.last_sample_at,
     samples: [],
     events: [],
+    holes: [],
   })
 }
 

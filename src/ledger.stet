@@ -1,4 +1,4 @@
-// A dock's saved state and its events. They change only here, and always together.
+// A dock's saved state, its events and its holes. They change only here, and always together.
 import error
 import json { Json }
 import sql { Row }
@@ -9,6 +9,7 @@ import ./debounce { Contact, Event, Outcome, Rule, Sample }
 import ./debounce_spec { History, after_batch, are_covered, ignored_times, remembers }
 import ./dock_time { Entry }
 import ./dock_time_spec { follow_on, is_consistent, sums_up }
+import ./holes
 
 data Dock is Row { station_id: Int, rule: Rule, contact: Contact, event_count: Int }
 
@@ -102,7 +103,7 @@ pub proof fn right_rows_agree(rows: DockRows, history: History) {
 // A new dock's rows stand for an empty history. An upload and a new rule each carry that on.
 pub proof fn new_dock_has_history(station_id: Int, rule: Rule) {
   claim DockRows { dock: Dock { station_id, rule, contact: Contact {}, event_count: 0 } }.stand_for(
-    History { state: :unknown, last_sample_at: none, samples: [], events: [] }
+    History { state: :unknown, last_sample_at: none, samples: [], events: [], holes: [] }
   )
 }
 
@@ -127,7 +128,7 @@ fn DockRows.set_rule(edit self, rule: Rule) {
 // A dock can have millions of events, so an upload's group has only those that it adds.
 data Upload { stored: DockRows = DockRows {}, new_events: Numbered = Map() }
 
-fn Upload.apply(edit self, station_id: Int, samples: [Sample]) -> Receipt {
+fn Upload.apply(edit self, station_id: Int, samples: [Sample]) -> (Receipt, Outcome) {
   // Another station's dock is refused, as if it didn't exist.
   claim succeeds == (old @stored.dock is some(dock) and dock.station_id == station_id)
 
@@ -166,14 +167,19 @@ fn Upload.apply(edit self, station_id: Int, samples: [Sample]) -> Receipt {
   claim if fails { identical(self, old self) }
 
   // The receipt counts the samples that the rule took, the rest, and the events that are saved.
+  // The outcome has the times of the rest, and the holes that the spec adds.
   claim if succeeds {
-    result.accepted + result.ignored == samples.size and result.new_events == @new_events.size
+    result.0.accepted + result.0.ignored == samples.size and result.0.new_events == @new_events.size
   }
 
   claim every before: History {
     if succeeds and old @stored.dock is some(dock) and remembers(dock.contact, dock.rule, before) {
-      after_batch(before, dock.rule, samples).samples.size == before.samples.size + result.accepted
-        and result.ignored == ignored_times(before, dock.rule, samples).size
+      (receipt, outcome) = result
+      after = after_batch(before, dock.rule, samples)
+      after.samples.size == before.samples.size + receipt.accepted
+        and outcome.ignored == ignored_times(before, dock.rule, samples)
+        and outcome.ignored.size == receipt.ignored
+        and after.holes == before.holes + outcome.holes
     }
   } by {
     if old @stored.dock is some(dock) {
@@ -185,13 +191,14 @@ fn Upload.apply(edit self, station_id: Int, samples: [Sample]) -> Receipt {
   claim if succeeds
       and old @stored.dock is some(dock)
       and are_covered(samples, dock.contact.last_sample_at) {
-    @stored == old @stored and @new_events.is_empty()
+    @stored == old @stored and @new_events.is_empty() and result.1.holes.is_empty()
   }
 
   edit dock = @stored.dock else fail error.not_found()
   if dock.station_id != station_id { fail error.not_found() }
 
-  Outcome { events, ignored } = dock.contact.read_batch(dock.rule, samples)
+  outcome = dock.contact.read_batch(dock.rule, samples)
+  (events, ignored) = (outcome.events, outcome.ignored.size)
 
   // The new events are in order after the old ones, which is all that their totals depend on.
   prove every before: History {
@@ -209,7 +216,7 @@ fn Upload.apply(edit self, station_id: Int, samples: [Sample]) -> Receipt {
   }
 
   @new_events = dock.number(edit @stored.latest, events)
-  Receipt { accepted: samples.size - ignored.size, ignored: ignored.size, new_events: events.size }
+  (Receipt { accepted: samples.size - ignored, ignored, new_events: events.size }, outcome)
 }
 
 fn DockRows.tables(edit self, edit tables: db_group.Tables) {
@@ -228,7 +235,7 @@ pub fn save_batch(edit tx: Tx, by: Uploader, dock_id: Int, samples: [Sample]) ->
   // No event has this number yet, so the second group starts empty.
   batch = db_group.next_id(edit tx, "event (batch)")
   (dock_key, batch_key) = (db_group.key(["{dock_id}"]), db_group.key(["{dock_id}", "{batch}"]))
-  (receipt, _) = db_group.update_several(
+  ((receipt, outcome), _) = db_group.update_several(
     edit tx,
     Upload {},
     (upload, groups) => {
@@ -245,6 +252,7 @@ pub fn save_batch(edit tx: Tx, by: Uploader, dock_id: Int, samples: [Sample]) ->
     },
   )
 
+  holes.save(edit tx, by, dock_id, outcome.holes)
   receipt
 }
 

@@ -17,6 +17,8 @@ fn saved_kinds() -> Text {
   test_db.rows("select kind from event order by number").map(row => row[0] else "null").join(" ")
 }
 
+fn saved_hole_count() -> Int { test_db.rows("select ends_at from hole").size }
+
 // Some tests count in seconds from 08:00 on the first of December, with a rule to match.
 const rule_in_seconds: Str = `{"high_mv":3000,"low_mv":1000,"hold_ms":2000,"max_gap_ms":5000}`
 const december_ms = (8 - 90 * 24) * 3_600_000
@@ -210,12 +212,13 @@ test "whatever fails, a batch is saved whole or not at all, and a resend complet
     (olga, station) = set_up()
     batch = [(0, high), (200, high), (300, low), (500, low)]
     first = simulate(() => upload(station, batch))
-    saved = (olga.get("/docks/1").text_at("state"), saved_kinds())
-    expect saved == ("detached", "attach detach")
-      or (saved == ("unknown", "") and first.end is not :status(200))
+    saved = (olga.get("/docks/1").text_at("state"), saved_kinds(), saved_hole_count())
+    expect saved == ("detached", "attach detach", 1)
+      or (saved == ("unknown", "", 0) and first.end is not :status(200))
 
     expect upload(station, batch).status() == 200
     expect olga.get("/docks/1").text_at("state") == "detached" and saved_kinds() == "attach detach"
+    expect saved_hole_count() == 1
   })
 }
 
