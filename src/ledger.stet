@@ -69,7 +69,8 @@ fn Dock.set_rule(edit self, rule: Rule) {
   @contact.drop_holds()
 }
 
-pub data Receipt is Json { accepted: Int, ignored: Int, new_events: Int }
+// `lost` counts the ignored samples that the dock can't have seen. `save_batch` looks that up.
+pub data Receipt is Json { accepted: Int, ignored: Int, lost: Int = 0, new_events: Int }
 
 data DockRows { dock: Dock? = none, latest: Entry? = none }
 
@@ -252,8 +253,9 @@ pub fn save_batch(edit tx: Tx, by: Uploader, dock_id: Int, samples: [Sample]) ->
     },
   )
 
+  // The holes are saved first, since a sample can fall in one that its own batch made.
   holes.save(edit tx, by, dock_id, outcome.holes)
-  receipt
+  Receipt { ..receipt, lost: holes.count_within(edit tx, by, dock_id, outcome.ignored) }
 }
 
 pub fn save_rule(edit tx: Tx, _: Operator, dock_id: Int, rule: Rule) {

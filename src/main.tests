@@ -6,7 +6,7 @@ import time
 import server/db { Schema }
 import server/scenarios { Reply, TestClient, anonymous, as_user, start }
 import server/test_db
-import ./debounce { Sample }
+import ./debounce { Event, Sample }
 
 pub fn with_server(scene: fn()) {
   settings: [Str] = ["ADMIN_NAME=olga", "ADMIN_PASSWORD=the first password"]
@@ -72,4 +72,26 @@ pub fn upload(station: TestClient, readings: [(Int, Int)], dock_id: Int = 1) -> 
 // A month's sheet without its header, as lines of cells that are joined by " | ".
 pub fn sheet_rows(viewer: TestClient, month: Str) -> List<Text> {
   csv.rows(viewer.get("/dock-time/{month}").body, ',')[1..].map(cells => cells.join(" | "))
+}
+
+// Some tests count in seconds from 08:00 on the first of December, with a rule to match.
+pub const rule_in_seconds: Str = `{"high_mv":3000,"low_mv":1000,"hold_ms":2000,"max_gap_ms":5000}`
+const december_ms = (8 - 90 * 24) * 3_600_000
+
+pub fn at_seconds(seconds: [Int], mv: Int = high) -> List<(Int, Int)> {
+  seconds.map(second => (december_ms + second * 1000, mv))
+}
+
+pub fn each_second(first: Int, last: Int, mv: Int = high) -> List<(Int, Int)> {
+  at_seconds(List.filled_by(last - first + 1, i => first + i), mv)
+}
+
+pub fn events_of(viewer: TestClient) -> Text {
+  start_time = start_of_march() + Duration.from_ms(december_ms)
+  events = json.decode<List<Event>>(viewer.get("/docks/1/events").json_at("items"))
+  events.map(event => "{event.kind.name} {(event.at - start_time).float_seconds()}").join(", ")
+}
+
+pub fn docked_seconds(viewer: TestClient) -> Text {
+  csv.rows(viewer.get("/dock-time/2026-12").body, ',')[1][3]
 }

@@ -96,6 +96,12 @@ fn Model.receive(edit self, at: Int, mv: Int) {
   }
 }
 
+// Whether the dock can't have seen a sample that arrives now with this time.
+fn Model.is_lost(self, at: Int) -> Bool {
+  next = @readings.find_where(reading => reading.at >= at) else return false
+  @readings[next].at != at and (next == 0 or @readings[next].follows_gap)
+}
+
 // Adds up the time from each sample to the next, and not from events as the program does.
 fn Model.micros_in(self, state: Str, from: Int, to: Int) -> Int {
   var total = 0
@@ -150,13 +156,17 @@ fn in_seconds(micros: Int) -> Text {
 
 fn Dock.send_from(edit self, first: Int) {
   (batch, before) = (@taken[first..], @model)
-  for (at, mv) in batch { @model.receive(at, mv) }
+  var lost = 0
+  for (at, mv) in batch {
+    if @model.is_lost(at) { lost += 1 }
+    @model.receive(at, mv)
+  }
 
   samples = batch.map(((at, mv)) => "\{\"at\":\"{time_of(at)}\",\"mv\":{mv}}").join(",")
   receipt = @station.post("/docks/{@name.id}/samples", "\{\"samples\":[{samples}]}")
   accepted = @model.readings.size - before.readings.size
   expect receipt.int_at("accepted") == accepted
-  expect receipt.int_at("ignored") == batch.size - accepted
+  expect receipt.int_at("ignored") == batch.size - accepted and receipt.int_at("lost") == lost
   expect receipt.int_at("new_events") == @model.events.size - before.events.size
   @first_unsent = @taken.size
 }
@@ -263,5 +273,31 @@ test "the server agrees with the model across each change of rule" {
       + change[1..]
       + [Action.resend_all]
       + closing,
+  )
+}
+
+// Generated actions seldom come within a microsecond of a hole's ends, or split one run two ways.
+test "the server agrees with the model around a hole, wherever the batch is split" {
+  run: List<Action> = [
+    :take_samples(:tick, :highest, 1),
+    :set_clock_back(:tick, 2),
+    :take_samples(:tick, :lowest, 3),
+    :take_samples(:gap, :highest, 1),
+    :set_clock_back(:gap, 1),
+    :set_clock_back(:tick, 1),
+    :take_samples(:tick, :lowest, 2),
+    :take_samples(:longest, :highest, 1),
+    :set_clock_back(:tick, 2),
+    :take_samples(:tick, :highest, 3),
+    :take_samples(:longest, :highest, 1),
+    :set_clock_back(:short, 2),
+    :take_samples(:short, :lowest, 3),
+  ]
+
+  cut = each(1, 3, 4, 7, 8, 11)
+  compare(
+    run + [Action.send, :resend_all],
+    run[..cut] + [Action.send] + run[cut..],
+    run.flat_map(action => [action, :send]),
   )
 }

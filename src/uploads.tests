@@ -1,14 +1,11 @@
-import csv
-import json
 import sql
 import tasks
 import server/db
-import server/scenarios { TestClient, anonymous, kill, set_peer, start }
+import server/scenarios { anonymous, kill, set_peer, start }
 import server/test_db
-import ./debounce { Event }
 import ./main {
-  add_station, high, issue_key, low, set_up, start_of_march, try_add_dock, upload, usual_rule,
-  with_server,
+  add_station, at_seconds, docked_seconds, each_second, events_of, high, rule_in_seconds, issue_key,
+  low, set_up, start_of_march, try_add_dock, upload, usual_rule, with_server,
 }
 
 with scenarios
@@ -19,33 +16,11 @@ fn saved_kinds() -> Text {
 
 fn saved_hole_count() -> Int { test_db.rows("select ends_at from hole").size }
 
-// Some tests count in seconds from 08:00 on the first of December, with a rule to match.
-const rule_in_seconds: Str = `{"high_mv":3000,"low_mv":1000,"hold_ms":2000,"max_gap_ms":5000}`
-const december_ms = (8 - 90 * 24) * 3_600_000
-
-fn at_seconds(seconds: [Int], mv: Int = high) -> List<(Int, Int)> {
-  seconds.map(second => (december_ms + second * 1000, mv))
-}
-
-fn each_second(first: Int, last: Int, mv: Int = high) -> List<(Int, Int)> {
-  at_seconds(List.filled_by(last - first + 1, i => first + i), mv)
-}
-
-fn events_of(viewer: TestClient) -> Text {
-  start_time = start_of_march() + Duration.from_ms(december_ms)
-  events = json.decode<List<Event>>(viewer.get("/docks/1/events").json_at("items"))
-  events.map(event => "{event.kind.name} {(event.at - start_time).float_seconds()}").join(", ")
-}
-
-fn docked_seconds(viewer: TestClient) -> Text {
-  csv.rows(viewer.get("/dock-time/2026-12").body, ',')[1][3]
-}
-
 test "a hold carries on into the next batch, even after a restart" {
   with_server(() => {
     (olga, station) = set_up()
     expect upload(station, [(0, high), (100, high)]).body
-      == `{"accepted":2,"ignored":0,"new_events":0}`
+      == `{"accepted":2,"ignored":0,"lost":0,"new_events":0}`
 
     kill()
     start([])
@@ -61,9 +36,9 @@ test "a resent batch adds no events, even after later ones" {
     (_, station) = set_up()
     first = [(0, high), (200, high)]
     _ = upload(station, first)
-    expect upload(station, first).body == `{"accepted":0,"ignored":2,"new_events":0}`
+    expect upload(station, first).body == `{"accepted":0,"ignored":2,"lost":0,"new_events":0}`
     expect upload(station, [(200, high), (300, low), (500, low)]).body
-      == `{"accepted":2,"ignored":1,"new_events":1}`
+      == `{"accepted":2,"ignored":1,"lost":0,"new_events":1}`
 
     expect upload(station, first).int_at("new_events") == 0
     expect upload(station, []).int_at("accepted") == 0
@@ -113,9 +88,9 @@ test "a clock step inside a batch costs only the samples that aren't newer" {
   with_server(() => {
     (olga, station) = set_up(rule_in_seconds)
     batch = each_second(0, 3) + each_second(2, 3, low) + each_second(4, 5)
-    expect upload(station, batch).body == `{"accepted":6,"ignored":2,"new_events":1}`
+    expect upload(station, batch).body == `{"accepted":6,"ignored":2,"lost":0,"new_events":1}`
     expect events_of(olga) == "attach 2" and docked_seconds(olga) == "3"
-    expect upload(station, batch).body == `{"accepted":0,"ignored":8,"new_events":0}`
+    expect upload(station, batch).body == `{"accepted":0,"ignored":8,"lost":0,"new_events":0}`
   })
 }
 
@@ -123,7 +98,7 @@ test "a batch isn't sorted, and a bad time among ignored samples still refuses i
   with_server(() => {
     (olga, station) = set_up(rule_in_seconds)
     expect upload(station, at_seconds([0, 1, 2, 20, 10, 21, 22])).body
-      == `{"accepted":6,"ignored":1,"new_events":3}`
+      == `{"accepted":6,"ignored":1,"lost":1,"new_events":3}`
     expect events_of(olga) == "attach 2, unknown 2, attach 22"
 
     in_1969 = -57 * 365 * 86_400
