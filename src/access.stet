@@ -58,9 +58,13 @@ Events is tables.Shared { name = "event" }
 pub type Holes {}
 Holes is tables.Shared { name = "hole" }
 
+pub type Removals {}
+Removals is tables.Shared { name = "removal" }
+
 pub fn stations_for(_: Operator) -> sql.Writable<Stations, sql.Everyone> { Stations.rows() }
 pub fn docks_for(_: Operator) -> sql.Writable<Docks, sql.Everyone> { Docks.rows() }
 pub fn operators_for(_: Operator) -> sql.Rows<members_sql.MemberName> { members_sql.member_names() }
+pub fn removals_for(_: Operator) -> sql.Writable<Removals, sql.Everyone> { Removals.rows() }
 
 pub fn holes_for(_: Uploader) -> sql.Writable<Holes, sql.Everyone> { Holes.rows() }
 

@@ -2,7 +2,10 @@
 import server/scenarios {
   TestClient, anonymous, checkpoint, count_writes_containing, fill_in_path, served_routes,
 }
-import ./main { confirmation, high, holder_of, set_up, try_login, upload, with_server }
+import ./main {
+  confirmation, high, holder_of, remove_operator, second_operator, set_up, try_login, upload,
+  with_server,
+}
 
 with scenarios
 
@@ -36,6 +39,17 @@ test "a stranger can only log in, a station can only upload, and a dashboard can
   })
 }
 
+test "a removed operator's session and dashboard key can do no more than a stranger" {
+  with_server(() => {
+    (olga, _) = set_up()
+    dashboard = holder_of(olga.post("/dashboard/key", confirmation), "dashboard")
+    expect remove_operator(second_operator(), "olga").status() == 204
+    for client in [olga, dashboard] {
+      expect routes_open_to(client) == ["GET /healthz", "POST /login"]
+    }
+  })
+}
+
 test "no password, token or key is saved, logged or shown again" {
   with_server(() => {
     since = checkpoint()
@@ -52,6 +66,7 @@ test "no password, token or key is saved, logged or shown again" {
     station = holder_of(for_station)
     var replies = [0, 1].map(n => upload(station, [(0, high)], dock_id: n))
     replies.push(olga.post("/stations/99/key", confirmation))
+    replies.push(remove_operator(olga, "nobody"))
     for (method, pattern) in served_routes() {
       if method != "GET" { continue }
       for path in fill_in_path(pattern, ["1", "2027-03"]) {

@@ -110,5 +110,9 @@ pub Migrations is db.Schema {
           primary key (dock_id, ends_at))
         """,
     ),
+    db.step(
+      "create_removal",
+      "create table removal (operator_id text primary key references st_member)",
+    ),
   ]
 }

@@ -18,6 +18,7 @@ import ./docks
 import ./events
 import ./ledger
 import ./monthly_sheet
+import ./operators
 import ./stations
 import ./uploads
 
@@ -31,6 +32,7 @@ fn add_routes(edit router: http.Router<Text>) {
   // replaces the last, and a resent sample is ignored.
   router.ignore_idempotency_keys()
   accounts.add_routes(edit router)
+  operators.add_routes(edit router)
   stations.add_routes(edit router)
   docks.add_routes(edit router)
   api_keys.add_routes(edit router)

@@ -19,11 +19,25 @@ pub fn try_login(password: Str) -> Reply {
 
 pub fn operator() -> TestClient { as_user("olga").with_login(try_login("the first password")) }
 
-// Restarts the server with a new ADMIN_NAME. Pia's password is the same as Olga's.
-pub fn second_operator() -> TestClient {
-  start(["ADMIN_NAME=pia", "ADMIN_PASSWORD=the first password"])
-  login = anonymous().post("/login", `{"name":"pia","password":"the first password"}`)
-  as_user("pia").with_login(login)
+// Every operator starts with the same password.
+pub fn try_login_as(name: Str) -> Reply {
+  anonymous()
+    .post("/login", json.object().put("name", name).put("password", "the first password").finish())
+}
+
+pub fn restart_with_admin(name: Str) {
+  start(["ADMIN_NAME={name}", "ADMIN_PASSWORD=the first password"])
+}
+
+pub fn add_operator(name: Str) -> TestClient {
+  restart_with_admin(name)
+  as_user(name).with_login(try_login_as(name))
+}
+
+pub fn second_operator() -> TestClient { add_operator("pia") }
+
+pub fn remove_operator(by: TestClient, name: Str, password: Str = "the first password") -> Reply {
+  by.post("/operators/remove", json.object().put("name", name).put("password", password).finish())
 }
 
 pub fn add_station(by: TestClient, name: Str) -> Int {
