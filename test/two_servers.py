@@ -1,5 +1,5 @@
 #!/usr/bin/env python3
-"""Runs two copies of the built server on one database, with the largest batches and racing resends."""
+"""Runs two copies of the built server on one database, with the largest batches and racing requests."""
 import csv
 import io
 import json
@@ -87,6 +87,14 @@ def check_largest_batch(operator):
         print(f"the largest batch took {time.monotonic() - began:.2f} s")
 
     assert json_of("POST", path, key, batch, copy=1)["new_events"] == 0
+
+    # These run backward through all of the gaps, and every other one is a sample that was taken.
+    late = batch_of([n * 4.5 for n in reversed(range(MAX_SAMPLES))], lambda _: LOW)
+    began = time.monotonic()
+    receipt = json_of("POST", path, key, late, copy=1)
+    print(f"the largest late batch took {time.monotonic() - began:.2f} s")
+    assert receipt == {"accepted": 0, "ignored": MAX_SAMPLES, "lost": MAX_SAMPLES // 2, "new_events": 0}
+
     assert kinds_of(operator, dock) == (["attach", "unknown"] * 5 * MAX_SAMPLES)[:-1]
 
 
@@ -115,20 +123,52 @@ def check_racing_resends(operator):
         assert (rows[dock]["docked_seconds"], rows[dock]["empty_seconds"]) == ("2000", "997")
 
 
-servers = []
+def start_copy(copy, admin_name):
+    """Starts a copy of the server, in place of any that has its port."""
+    if copy in servers:
+        servers[copy].terminate()
+        servers[copy].wait()
+    settings = {"PORT": str(PORTS[copy]), "ADMIN_NAME": admin_name, "ADMIN_PASSWORD": LOGIN["password"]}
+    with open(f"server{copy}.log", "a") as log:
+        servers[copy] = subprocess.Popen([os.environ["PROGRAM"]], env=os.environ | settings, stderr=log)
+    wait_until_ready(copy)
+
+
+def check_mutual_removal(survivor, newcomer):
+    """Has two operators remove each other on different copies, and returns the one who remains."""
+    start_copy(1, newcomer)
+    logins = [LOGIN | {"name": name} for name in (survivor, newcomer)]
+    tokens = [json_of("POST", "/login", body=login)["token"] for login in logins]
+
+    def remove_other(copy):
+        return call("POST", "/operators/remove", tokens[copy], logins[1 - copy], copy=copy)[0]
+
+    with ThreadPoolExecutor(2) as pool:
+        statuses = list(pool.map(remove_other, (0, 1)))
+    assert statuses.count(204) == 1, statuses
+
+    winner = statuses.index(204)
+    for copy in (0, 1):
+        assert call("POST", "/login", body=logins[winner], copy=copy)[0] == 200
+        assert call("POST", "/login", body=logins[1 - winner], copy=copy)[0] == 403
+        assert call("GET", "/docks", tokens[1 - winner], copy=copy)[0] == 401
+    return logins[winner]["name"]
+
+
+servers = {}
 try:
-    for copy, port in enumerate(PORTS):
-        settings = {"PORT": str(port), "ADMIN_NAME": "olga", "ADMIN_PASSWORD": LOGIN["password"]}
-        with open(f"server{copy}.log", "w") as log:
-            program = [os.environ["PROGRAM"]]
-            servers.append(subprocess.Popen(program, env=os.environ | settings, stderr=log))
-        wait_until_ready(copy)
+    for copy in (0, 1):
+        start_copy(copy, "olga")
 
     token = json_of("POST", "/login", body=LOGIN)["token"]
     check_largest_batch(token)
     check_racing_resends(token)
+
+    survivor = "olga"
+    for newcomer in ("pia", "rut", "sam"):
+        survivor = check_mutual_removal(survivor, newcomer)
 finally:
-    for server in servers:
+    for server in servers.values():
         server.terminate()
-    for server in servers:
+    for server in servers.values():
         server.wait()
