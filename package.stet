@@ -8,3 +8,4 @@ limits src/main.stet
   // One file says which rows a statement can reach. Plain SQL can reach any.
   only src/access may use server/tables
   only src/ledger may use db.unchecked  // for its groups' keys
+  only src/ledger may use src/holes.save  // where the holes are proved

@@ -10,6 +10,7 @@ import ./debounce_spec { History, after_batch, are_covered, ignored_times, remem
 import ./dock_time { Entry }
 import ./dock_time_spec { follow_on, is_consistent, sums_up }
 import ./holes
+import ./holes_spec { holes_are_past, is_in_hole, lost_count }
 
 data Dock is Row { station_id: Int, rule: Rule, contact: Contact, event_count: Int }
 
@@ -92,6 +93,7 @@ spec fn DockRows.stand_for(self, history: History) -> Bool {
   dock = @dock else return false
   remembers(dock.contact, dock.rule, history)
     and is_consistent(history)
+    and holes_are_past(history)
     and dock.event_count == history.events.size
     and sums_up(@latest, history.events)
 }
@@ -188,6 +190,19 @@ fn Upload.apply(edit self, station_id: Int, samples: [Sample]) -> (Receipt, Outc
     }
   }
 
+  // The ignored times that lie in the dock's holes, old or new, are as many as the spec calls lost.
+  claim every before: History {
+    if succeeds and (old @stored).stand_for(before) and old @stored.dock is some(dock) {
+      result.1.ignored.count(at => is_in_hole(before.holes + result.1.holes, at))
+        == lost_count(before, dock.rule, samples)
+    }
+  } by {
+    if old @stored.dock is some(dock) {
+      all_holes = before.holes + result.1.holes
+      holes_spec.counting_afterward_is_exact(before, dock.rule, samples, all_holes)
+    }
+  }
+
   // A resent batch saves nothing.
   claim if succeeds
       and old @stored.dock is some(dock)
@@ -207,10 +222,12 @@ fn Upload.apply(edit self, station_id: Int, samples: [Sample]) -> (Receipt, Outc
       after = after_batch(before, dock.rule, samples)
       after.events == before.events + events
         and is_consistent(after)
+        and holes_are_past(after)
         and follow_on(before.events, events)
     }
   } by {
     dock_time_spec.batch_keeps_consistent(before, dock.rule, samples)
+    holes_spec.batch_keeps_holes_past(before, dock.rule, samples)
     if dock.contact.last_sample_at is some(end) {
       dock_time_spec.follow_on_if_up_to(before.events, events, end)
     }
