@@ -117,6 +117,8 @@ fn Contact.read_sample(edit self, rule: Rule, sample: Sample) -> List<Event> {
 
     // These say why the start of a run is all that a Contact needs to keep of it.
     debounce_spec.longest_run_decides(rule, :high, before.samples, sample)
+
+    // The same goes for a run below the low threshold.
     debounce_spec.longest_run_decides(rule, :low, before.samples, sample)
   }
 

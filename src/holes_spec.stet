@@ -78,16 +78,10 @@ pub proof fn counting_afterward_is_exact(
   claim ignored_times(before, rule, batch).count(at => is_in_hole(holes, at))
     == lost_count(before, rule, batch)
 
-  if batch.last() is some(sample) {
+  // By induction, a sample at a time.
+  if batch.size > 0 {
     earlier = batch[..batch.size - 1]
-    spec partway = after_batch(before, rule, earlier)
     batch_keeps_holes_past(before, rule, earlier)
-    prove every at: Moment {
-      if is_no_later(at, partway.last_sample_at) {
-        is_in_hole(holes, at) == is_in_hole(partway.holes, at)
-      }
-    }
-
     counting_afterward_is_exact(before, rule, earlier, holes)
   }
 }
