@@ -32,4 +32,5 @@ None.
 - A name has 1 to 100 characters. A station's is unique, and a dock's is unique in its station. Neither can be renamed or deleted, and events are kept for good. Samples aren't kept. There's no quota.
 - Only ADMIN_NAME and ADMIN_PASSWORD add an operator, once for each name. If a password is lost, start the server with a new name.
 - Any operator can remove any other, with their own password. That ends the other's login, their sessions and any dashboard key that they issued, but not the station keys that they issued. ADMIN_NAME doesn't bring them back.
-- A removal checks the password before the name, so a wrong password gets 403 whatever the name is.
+- A removal checks the password before the name, so a wrong password gets 403 whatever the name is. A removed operator's name can't be used again.
+- A write that's under way when its operator is removed is either saved before the removal is answered, or refused. It then gets 401, or 403 if its password was still to be checked, or 503 if it had waited for over 3 seconds.

@@ -11,7 +11,7 @@ Tried on the built server and Postgres 15:
 1. **A dashboard key outlives its revocation if another operator issued it.** (Since fixed.) As olga, `POST /dashboard/key`. Her password is lost, so restart with `ADMIN_NAME=pia`, as NOTES.md says. As pia, `POST /dashboard/key` or `DELETE /dashboard/key`. Olga's key should now get 401, since README.md says that these end the last key, as they do for a station's. They answer 201 and 204, and her key goes on reading every dock, event and sheet. Without her password, no route can end it.
 
 ### For the owner to decide
-Each of these was tried. The program does what README.md or NOTES.md says, and SPEC.md doesn't settle it. The most harmful is first.
+Each of these was tried. The program does what README.md or NOTES.md says, and SPEC.md doesn't settle it. The most harmful is first. (Since decided. Receipts now report lost samples, an operator can be removed, and a clock step no longer spoils a batch. The rest stays as it is, and NOTES.md has those rules.)
 1. **Should a lost batch count if it's resent after a later one?** Of three one-minute batches sent in the order 1, 3, 2, the second gets 200 with `ignored: 60`, just like a harmless resend. A 40-second removal in it is never shown, and the minute stays unknown. This is safe only if stations wait for each 200 before they send the next batch. Otherwise the service would have to keep samples and rewrite events, or at least report the loss.
 2. **Should it be possible to remove an operator?** After a new operator is added, the old one's password and sessions still work, and can revoke or replace every key. That's harmless for a forgotten password, but someone who has left, or who has stolen a password and changed it, can't be shut out. Nor does a new password end the station keys that a thief has issued.
 3. **What should happen when a station's clock is set back?** After a sample that was 4 minutes ahead, the next 200 seconds of true samples got 200 and were ignored, and the dock showed `attached` and not silent while it was empty. If the step, or a repeated time, is inside a batch, all of it gets 400 on every resend, so the station has to drop or mend it.
