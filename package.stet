@@ -9,3 +9,4 @@ limits src/main.stet
   only src/access may use server/tables
   only src/ledger may use db.unchecked  // for its groups' keys
   only src/ledger may use src/holes.save  // where the holes are proved
+  only src/operators may use members.allowed_by_app  // since operators remove their equals
