@@ -48,7 +48,7 @@ Docks is tables.Shared {
   name = "dock"
   fixed = [
     "station_id", "high_mv", "low_mv", "hold_ms", "max_gap_ms", "state", "last_sample_at",
-    "high_since", "low_since", "event_count",
+    "high_since", "low_since", "resumed_at", "event_count",
   ]
 }
 
@@ -57,6 +57,9 @@ Events is tables.Shared { name = "event" }
 
 pub type Holes {}
 Holes is tables.Shared { name = "hole" }
+
+pub type Openings {}
+Openings is tables.Shared { name = "opening" }
 
 pub type Removals {}
 Removals is tables.Shared { name = "removal" }
@@ -67,6 +70,7 @@ pub fn operators_for(_: Operator) -> sql.Rows<members_sql.MemberName> { members_
 pub fn removals_for(_: Operator) -> sql.Writable<Removals, sql.Everyone> { Removals.rows() }
 
 pub fn holes_for(_: Uploader) -> sql.Writable<Holes, sql.Everyone> { Holes.rows() }
+pub fn openings_for(_: Uploader) -> sql.Writable<Openings, sql.Everyone> { Openings.rows() }
 
 pub fn visible_stations(_: SignedIn<Text>) -> sql.Rows<Stations> { Stations.rows().read_only() }
 pub fn visible_docks(_: SignedIn<Text>) -> sql.Rows<Docks> { Docks.rows().read_only() }

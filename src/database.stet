@@ -114,5 +114,30 @@ pub Migrations is db.Schema {
       "create_removal",
       "create table removal (operator_id text primary key references st_member)",
     ),
+    // The holes that are already saved get no rule, and can't be filled. An older build wouldn't
+    // save an opening's samples, so filling the hole before it would give the wrong events.
+    db.step(
+      "keep_what_filling_needs",
+      """
+        alter table dock add column resumed_at timestamptz;
+        alter table hole
+          add column state text,
+          add column high_since timestamptz,
+          add column low_since timestamptz,
+          add column resumed_at timestamptz,
+          add column end_mv bigint,
+          add column high_mv bigint,
+          add column low_mv bigint,
+          add column hold_ms bigint,
+          add column max_gap_ms bigint;
+        create table opening (
+          dock_id bigint not null references dock,
+          hole_ends_at timestamptz not null,
+          first_at timestamptz not null,
+          times timestamptz[] not null,
+          voltages bigint[] not null,
+          primary key (dock_id, hole_ends_at, first_at))
+        """,
+    ).block_rollback(),
   ]
 }

@@ -19,7 +19,7 @@ pub table Kind | state: State {
 pub Kind is Json, Row
 
 pub data Event is Json, Row { kind: Kind, at: Moment }
-pub data Sample is Json { at: Moment, mv: Int }
+pub data Sample is Json, Row { at: Moment, mv: Int }
 
 pub type HoldMs = Int where it >= 0
 pub type GapMs = Int where it >= 1
@@ -33,6 +33,11 @@ pub fn Rule.is_gap(self, from: Moment, to: Moment) -> Bool {
   to - from > Duration.from_ms(@max_gap_ms)
 }
 
+// `from` is none before a dock's first sample.
+pub fn Rule.is_hole(self, from: Moment?, to: Moment) -> Bool {
+  from is not some(last) or @is_gap(last, to)
+}
+
 fn Rule.is_hold_over(self, since: Moment?, now: Moment) -> Bool {
   since is some(start) and (now - start).ms() >= @hold_ms
 }
@@ -43,6 +48,15 @@ pub data Contact is Row {
   last_sample_at: Moment? = none,
   high_since: Moment? = none,  // The start of the unbroken run of samples above the high threshold.
   low_since: Moment? = none,   // The same, below the low threshold.
+  resumed_at: Moment? = none,  // The end of the latest hole.
+}
+
+// The dock's *opening* is the hold that the first sample after a hole begins, until it's over or
+// broken. If the hole is filled, that hold may turn out to have ended at any of its samples.
+fn Contact.is_opening(self) -> Bool {
+  @state == :unknown
+    and @resumed_at is some(start)
+    and (@high_since == start or @low_since == start)
 }
 
 // A sample that isn't new is ignored, which is why a batch can be resent.
@@ -50,10 +64,22 @@ fn Contact.is_new(self, sample: Sample) -> Bool { sample.at > (@last_sample_at e
 
 // The time strictly between the samples on either side of a gap. The time before a dock's first
 // sample is a hole too, which has no start.
-pub data Hole is Row { starts_at: Moment?, ends_at: Moment }
+// It keeps all that's needed to read `next` again, as if other samples had come just before it.
+pub data Hole is Row { before: Contact, next: Sample, rule: Rule }
 
-// What a dock made of some samples. The events and the holes are oldest first.
-pub data Outcome { events: List<Event> = [], holes: List<Hole> = [], ignored: List<Moment> = [] }
+pub fn Hole.starts_at(self) -> Moment? { @before.last_sample_at }
+pub fn Hole.ends_at(self) -> Moment { @next.at }
+
+// One of an opening's samples, other than its first.
+pub data OpeningSample is Row { hole_ends_at: Moment, sample: Sample }
+
+// What a dock made of some samples. All but `ignored` are oldest first.
+pub data Outcome {
+  events: List<Event> = [],
+  holes: List<Hole> = [],
+  openings: List<OpeningSample> = [],
+  ignored: List<Moment> = [],
+}
 
 // Runs a batch through the rule, a sample at a time and in the order given.
 pub fn Contact.read_batch(edit self, rule: Rule, samples: [Sample]) -> Outcome {
@@ -78,6 +104,7 @@ pub fn Contact.read_batch(edit self, rule: Rule, samples: [Sample]) -> Outcome {
   claim if are_covered(samples, old @last_sample_at) {
     result.events.is_empty()
       and result.holes.is_empty()
+      and result.openings.is_empty()
       and result.ignored.size == samples.size
       and self == old self
   }
@@ -92,11 +119,14 @@ pub fn Contact.read_batch(edit self, rule: Rule, samples: [Sample]) -> Outcome {
       continue
     }
 
-    if @last_sample_at is not some(last) or rule.is_gap(last, sample.at) {
-      outcome.holes.push(Hole { starts_at: @last_sample_at, ends_at: sample.at })
+    if rule.is_hole(@last_sample_at, sample.at) {
+      outcome.holes.push(Hole { before: self, next: sample, rule })
     }
 
     outcome.events.append(@read_sample(rule, sample))
+    if @is_opening() and @resumed_at is some(hole_ends_at) and hole_ends_at != sample.at {
+      outcome.openings.push(OpeningSample { hole_ends_at, sample })
+    }
   }
 
   outcome
@@ -129,6 +159,7 @@ fn Contact.read_sample(edit self, rule: Rule, sample: Sample) -> List<Event> {
     @drop_holds()
   }
 
+  if rule.is_hole(@last_sample_at, sample.at) { @resumed_at = sample.at }
   @last_sample_at = sample.at
   @high_since = if sample.mv > rule.high_mv { @high_since else sample.at } else { none }
   @low_since = if sample.mv < rule.low_mv { @low_since else sample.at } else { none }

@@ -82,8 +82,29 @@ test "a hole ends at the first sample and after each gap, even one that gives no
   readings = [(100, middle), (600, middle), (1101, middle), (700, middle), (1102, middle)]
   outcome = contact.read_batch(usual, samples_of(readings))
   expect outcome.events.is_empty() and outcome.ignored == [Moment.from_ms(700)]
-  expect outcome.holes == [
-    Hole { starts_at: none, ends_at: Moment.from_ms(100) },
-    Hole { starts_at: Moment.from_ms(600), ends_at: Moment.from_ms(1101) },
+  expect outcome.holes.map(hole => (hole.starts_at()?.ms(), hole.ends_at().ms()))
+    == [(none, 100), (some(600), 1101)]
+}
+
+test "an opening's samples are kept until its hold is over or broken" {
+  readings = [
+    (0, high),
+    (100, high),
+    (199, high),
+    (200, high),
+    (300, high),
+    (1000, low),
+    (1050, low),
+    (1100, middle),
+    (1150, low),
+    (1200, low),
+    (2000, middle),
+    (2050, high),
+    (2100, high),
   ]
+
+  var contact = Contact {}
+  openings = contact.read_batch(usual, samples_of(readings)).openings
+  expect openings.map(kept => (kept.hole_ends_at.ms(), kept.sample.at.ms()))
+    == [(0, 100), (0, 199), (1000, 1050)]
 }

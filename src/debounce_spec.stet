@@ -64,10 +64,9 @@ pub spec fn after_sample(before: History, rule: Rule, sample: Sample) -> History
     [Event { kind: if state == :attached { :attach } else { :detach }, at: sample.at }]
   }
 
-  hole: List<Hole> = if before.last_sample_at is none {
-    [Hole { starts_at: none, ends_at: sample.at }]
-  } else if is_gap(rule, last, sample.at) {
-    [Hole { starts_at: last, ends_at: sample.at }]
+  is_hole = before.last_sample_at is none or is_gap(rule, last, sample.at)
+  hole: List<Hole> = if is_hole {
+    [Hole { before: contact_for(rule, before), next: sample, rule }]
   } else {
     []
   }
@@ -153,27 +152,34 @@ pub spec fn is_in_order(samples: [Sample]) -> Bool {
   }
 }
 
+pub spec fn contact_for(rule: Rule, history: History) -> Contact {
+  Contact {
+    state: history.state,
+    last_sample_at: history.last_sample_at,
+    high_since: run_since(rule, :high, history.samples),
+    low_since: run_since(rule, :low, history.samples),
+    resumed_at: history.holes.last()?.next.at,
+  }
+}
+
 pub spec fn remembers(contact: Contact, rule: Rule, history: History) -> Bool {
-  samples = history.samples
-  contact.state == history.state
-    and contact.last_sample_at == history.last_sample_at
-    and (if samples.last() is some(last) { contact.last_sample_at == last.at })
-    and is_in_order(samples)
-    and contact.high_since == run_since(rule, :high, samples)
-    and contact.low_since == run_since(rule, :low, samples)
+  contact == contact_for(rule, history)
+    and (if history.samples.last() is some(last) { contact.last_sample_at == last.at })
+    and is_in_order(history.samples)
 }
 
 // A new dock has a history, and so does one whose holds were dropped for a new rule. From there,
 // `Contact.read_batch` carries it on.
-pub proof fn history_can_begin(contact: Contact, rule: Rule) {
+pub proof fn history_can_begin(contact: Contact, rule: Rule, holes: [Hole]) {
   require contact.high_since is none and contact.low_since is none
+  require contact.resumed_at == holes.last()?.next.at
 
   claim remembers(contact, rule, History {
     state: contact.state,
     last_sample_at: contact.last_sample_at,
     samples: [],
     events: [],
-    holes: [],
+    holes,
   })
 }
 

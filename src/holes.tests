@@ -117,3 +117,19 @@ test "a dock from before holes were saved never calls its old samples lost" {
     expect send(station, at_seconds([10, 9], middle), dock_id: 2) == (1, 1, 1, 0)
   })
 }
+
+fn saved_openings() -> List<Text> {
+  test_db.rows("select array_to_string(voltages, ' ') from opening order by first_at")
+    .map(row => row[0] else "null")
+}
+
+test "an opening is saved a batch at a time, and a new rule ends it" {
+  with_server(() => {
+    (olga, station) = set_up(rule_in_seconds.replace("2000", "60000"))
+    _ = upload(station, each_second(0, 2, 4000))
+    _ = upload(station, each_second(2, 3, 4001))
+    _ = olga.put("/docks/1/rule", rule_in_seconds)
+    _ = upload(station, each_second(4, 9, 4002))
+    expect saved_openings() == ["4000 4000", "4001"]
+  })
+}

@@ -207,7 +207,10 @@ fn Upload.apply(edit self, station_id: Int, samples: [Sample]) -> (Receipt, Outc
   claim if succeeds
       and old @stored.dock is some(dock)
       and are_covered(samples, dock.contact.last_sample_at) {
-    @stored == old @stored and @new_events.is_empty() and result.1.holes.is_empty()
+    @stored == old @stored
+      and @new_events.is_empty()
+      and result.1.holes.is_empty()
+      and result.1.openings.is_empty()
   }
 
   edit dock = @stored.dock else fail error.not_found()
@@ -271,7 +274,7 @@ pub fn save_batch(edit tx: Tx, by: Uploader, dock_id: Int, samples: [Sample]) ->
   )
 
   // The holes are saved first, since a sample can fall in one that its own batch made.
-  holes.save(edit tx, by, dock_id, outcome.holes)
+  holes.save(edit tx, by, dock_id, outcome.holes, outcome.openings)
   Receipt { ..receipt, lost: holes.count_within(edit tx, by, dock_id, outcome.ignored) }
 }
 
