@@ -29,14 +29,12 @@ pub data Rule { high_mv: Int, low_mv: Int, hold_ms: HoldMs, max_gap_ms: GapMs }
 
 pub Rule is Json, Row
 
-pub fn Rule.is_gap(self, from: Moment, to: Moment) -> Bool {
-  to - from > Duration.from_ms(@max_gap_ms)
+// `from` is none before a dock's first sample.
+pub fn is_hole(max_gap_ms: GapMs, from: Moment?, to: Moment) -> Bool {
+  from is not some(last) or to - last > Duration.from_ms(max_gap_ms)
 }
 
-// `from` is none before a dock's first sample.
-pub fn Rule.is_hole(self, from: Moment?, to: Moment) -> Bool {
-  from is not some(last) or @is_gap(last, to)
-}
+pub fn Rule.is_gap(self, from: Moment, to: Moment) -> Bool { is_hole(@max_gap_ms, from, to) }
 
 fn Rule.is_hold_over(self, since: Moment?, now: Moment) -> Bool {
   since is some(start) and (now - start).ms() >= @hold_ms
@@ -119,7 +117,7 @@ pub fn Contact.read_batch(edit self, rule: Rule, samples: [Sample]) -> Outcome {
       continue
     }
 
-    if rule.is_hole(@last_sample_at, sample.at) {
+    if is_hole(rule.max_gap_ms, @last_sample_at, sample.at) {
       outcome.holes.push(Hole { before: self, next: sample, rule })
     }
 
@@ -159,7 +157,7 @@ fn Contact.read_sample(edit self, rule: Rule, sample: Sample) -> List<Event> {
     @drop_holds()
   }
 
-  if rule.is_hole(@last_sample_at, sample.at) { @resumed_at = sample.at }
+  if is_hole(rule.max_gap_ms, @last_sample_at, sample.at) { @resumed_at = sample.at }
   @last_sample_at = sample.at
   @high_since = if sample.mv > rule.high_mv { @high_since else sample.at } else { none }
   @low_since = if sample.mv < rule.low_mv { @low_since else sample.at } else { none }
