@@ -69,6 +69,7 @@ pub fn docks_for(_: Operator) -> sql.Writable<Docks, sql.Everyone> { Docks.rows(
 pub fn operators_for(_: Operator) -> sql.Rows<members_sql.MemberName> { members_sql.member_names() }
 pub fn removals_for(_: Operator) -> sql.Writable<Removals, sql.Everyone> { Removals.rows() }
 
+pub fn events_for(_: Uploader) -> sql.Writable<Events, sql.Everyone> { Events.rows() }
 pub fn holes_for(_: Uploader) -> sql.Writable<Holes, sql.Everyone> { Holes.rows() }
 pub fn openings_for(_: Uploader) -> sql.Writable<Openings, sql.Everyone> { Openings.rows() }
 

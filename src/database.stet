@@ -139,5 +139,19 @@ pub Migrations is db.Schema {
           primary key (dock_id, hole_ends_at, first_at))
         """,
     ).block_rollback(),
+    // Late samples replace a dock's last events, but none that it counts may go missing. Only the
+    // primary key gives this order, so Postgres looks the event up by that.
+    db_rules.drop("event_is_kept"),
+    db_rules.on_delete(
+      "counted_event_is_replaced",
+      "event",
+      """
+        case when old.number > (select event_count from dock where id = old.dock_id) then true
+        else old.number = (
+          select number from event where dock_id = old.dock_id and number >= old.number
+          order by number limit 1)
+        end
+        """,
+    ),
   ]
 }

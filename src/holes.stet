@@ -2,9 +2,10 @@
 // src/ledger calls these, while it holds the dock's lock.
 import sql { Row }
 import server/db { Tx }
-import server/row
 import ./access { Uploader }
-import ./debounce { Contact, Hole, OpeningSample, Rule, State }
+import ./debounce { Contact, Hole, OpeningSample, Rule, Sample, State }
+import ./late { Span }
+import ./refill { Filling }
 
 data HoleRow is Row {
   dock_id: Int,
@@ -59,15 +60,54 @@ pub fn save(edit tx: Tx, by: Uploader, dock_id: Int, holes: [Hole], openings: [O
   _ = tx.insert_all(access.openings_for(by), rows)
 }
 
-// Counts the times that lie in one of the dock's holes. Holes don't overlap, so only the first that
-// ends after a time can hold it, and each time takes one lookup however many holes there are.
-pub fn count_within(edit tx: Tx, by: Uploader, dock_id: Int, times: [Moment]) -> Int {
-  if times.is_empty() { return 0 }
-  row.required(tx.one<Int>("""
-    select count(*) from unnest({times}::timestamptz[]) sample (at), lateral (
-      select starts_at from {access.holes_for(by)}
+// Returns each hole that one of the times lies in. Holes don't overlap, so only the first that ends
+// after a time can hold it, and each time takes one lookup however many holes there are.
+pub fn around(edit tx: Tx, by: Uploader, dock_id: Int, times: [Moment]) -> List<Span> {
+  if times.is_empty() { return [] }
+  tx.all<Span>("""
+    select distinct next_hole.* from unnest({times}::timestamptz[]) sample (at), lateral (
+      select starts_at, ends_at, max_gap_ms from {access.holes_for(by)}
       where hole.dock_id = {dock_id} and hole.ends_at > sample.at
       order by hole.ends_at limit 1) next_hole
     where next_hole.starts_at is null or next_hole.starts_at < sample.at
-    """))
+    """)
+}
+
+// Returns each hole that one of the late samples lies in, and the hole after it, oldest first. Only
+// an older build left these columns null, and its holes come before any that can be filled.
+pub fn fillings_for(edit tx: Tx, by: Uploader, dock_id: Int, late: [Sample]) -> List<Filling> {
+  holes = tx.all<Hole>("""
+    select distinct on (found.at) found.*
+    from unnest({late.map(sample => sample.at)}::timestamptz[]) sample (at), lateral (
+      select state, starts_at as last_sample_at, high_since, low_since, resumed_at,
+        ends_at as at, end_mv as mv, high_mv, low_mv, hold_ms, max_gap_ms
+      from {access.holes_for(by)}
+      where hole.dock_id = {dock_id} and hole.ends_at > sample.at
+      order by hole.ends_at limit 2) found
+    where state is not null and found.mv is not null and high_mv is not null and low_mv is not null
+      and hold_ms is not null and max_gap_ms is not null
+    order by found.at
+    """)
+
+  openings = tx.all<OpeningSample>("""
+    select hole_ends_at, sample.at, sample.mv
+    from {access.openings_for(by)}, unnest(times, voltages) sample (at, mv)
+    where dock_id = {dock_id} and hole_ends_at = any({holes.map(hole => hole.ends_at())}::timestamptz[])
+    order by sample.at
+    """)
+
+  refill.fillings_of(holes, late, openings)
+}
+
+// Removes the holes and their openings.
+pub fn remove(edit tx: Tx, by: Uploader, dock_id: Int, fillings: [Filling]) {
+  ends = fillings.map(filling => filling.hole.ends_at())
+  tx.execute("""
+    delete from {access.holes_for(by)}
+    where dock_id = {dock_id} and ends_at = any({ends}::timestamptz[])
+    """)
+  tx.execute("""
+    delete from {access.openings_for(by)}
+    where dock_id = {dock_id} and hole_ends_at = any({ends}::timestamptz[])
+    """)
 }

@@ -1,58 +1,50 @@
 import tasks
 import server/db { Schema }
-import server/scenarios { TestClient, kill, set_peer, start }
+import server/scenarios { kill, set_peer, start }
 import server/test_db
 import ./database
 import ./main {
-  at_seconds, docked_seconds, each_second, events_of, issue_key, operator, rule_in_seconds, set_up,
-  try_add_dock, upload, with_server,
+  at_seconds, docked_seconds, each_second, events_of, issue_key, operator, rule_in_seconds, send,
+  set_up, try_add_dock, upload, with_server,
 }
 
 with scenarios
 
 const middle = 2000
 
-// Returns the receipt as (accepted, ignored, lost, new_events).
-fn send(station: TestClient, readings: [(Int, Int)], dock_id: Int = 1) -> (Int, Int, Int, Int) {
-  reply = upload(station, readings, dock_id)
-  expect reply.status() == 200
-  (
-    reply.int_at("accepted"),
-    reply.int_at("ignored"),
-    reply.int_at("lost"),
-    reply.int_at("new_events"),
-  )
-}
+const week = 7 * 86_400
 
-test "a late batch is reported lost and changes nothing, and a resent one isn't lost" {
+// After this, no sample from the first hour is taken.
+fn a_week_later() -> List<(Int, Int)> { at_seconds([week + 3600], middle) }
+
+test "a batch that's too late is reported lost and changes nothing, and a resent one isn't lost" {
   with_server(() => {
     (olga, station) = set_up(rule_in_seconds)
-    expect send(station, each_second(0, 59)) == (60, 0, 0, 1)
-    expect send(station, each_second(120, 179)) == (60, 0, 0, 2)
-    expect send(station, each_second(60, 119)) == (0, 60, 60, 0)
-    expect send(station, each_second(0, 59)) == (0, 60, 0, 0)
-    expect events_of(olga) == "attach 2, unknown 59, attach 122" and docked_seconds(olga) == "114"
-
-    expect send(station, at_seconds([59, 60, 119, 120, 121, 180])) == (1, 5, 2, 0)
-    expect docked_seconds(olga) == "115"
+    expect send(station, each_second(0, 59)) == (60, 0, 0, 0, 1)
+    expect send(station, each_second(120, 179) + a_week_later()) == (61, 0, 0, 0, 3)
+    expect send(station, each_second(60, 119)) == (0, 0, 60, 60, 0)
+    expect send(station, each_second(0, 59)) == (0, 0, 60, 0, 0)
+    expect send(station, at_seconds([59, 60, 119, 120, 121, week + 3601])) == (1, 0, 5, 2, 0)
+    expect events_of(olga) == "attach 2, unknown 59, attach 122, unknown 179"
+    expect docked_seconds(olga) == "114"
   })
 }
 
 test "a gap that gave no event counts, and stays as it was judged whatever the rule becomes" {
   with_server(() => {
     (olga, station) = set_up(rule_in_seconds)
-    expect send(station, at_seconds([10, 30, 35], middle)) == (3, 0, 0, 0)
+    expect send(station, at_seconds([10, 30, 35], middle) + a_week_later()) == (4, 0, 0, 0, 0)
     late = at_seconds([9, 10, 20, 30, 32], middle)
-    expect send(station, late) == (0, 5, 2, 0)
+    expect send(station, late) == (0, 0, 5, 2, 0)
 
     for max_gap_ms in ["60000", "1000"] {
       expect olga.put("/docks/1/rule", rule_in_seconds.replace("5000", max_gap_ms)).status() == 200
-      expect send(station, late) == (0, 5, 2, 0)
+      expect send(station, late) == (0, 0, 5, 2, 0)
     }
 
     kill()
     start([])
-    expect send(station, late) == (0, 5, 2, 0)
+    expect send(station, late) == (0, 0, 5, 2, 0)
   })
 }
 
@@ -60,12 +52,13 @@ test "a lost sample counts each time that it's given, and only in its own dock's
   with_server(() => {
     (olga, station) = set_up(rule_in_seconds)
     _ = try_add_dock(olga, 1, "B", rule_in_seconds)
-    expect send(station, at_seconds([5, 20, 10, 10, 4, 4], middle)) == (2, 4, 4, 0)
-    expect send(station, at_seconds([0, 5, 10, 15, 20, 4, 10], middle), dock_id: 2) == (5, 2, 0, 0)
+    expect send(station, at_seconds([5, 20, week + 20, 10, 10, 4, 4], middle)) == (3, 0, 4, 4, 0)
+    expect send(station, at_seconds([0, 5, 10, 15, 20, 4, 10], middle), dock_id: 2)
+      == (5, 0, 2, 0, 0)
   })
 }
 
-test "a batch that races a later one is either taken or reported lost" {
+test "a batch that races a later one is taken, either as new or as late" {
   with_server(() => {
     (olga, station) = set_up(rule_in_seconds)
     docks = List.filled_by(20, i => try_add_dock(olga, 1, "{i}", rule_in_seconds).int_at("id"))
@@ -82,7 +75,7 @@ test "a batch that races a later one is either taken or reported lost" {
         },
         () => {
           _ = tasks.sleep(max(-lead, 0s))
-          expect send(station, at_seconds([10], middle), id) == (1, 0, 0, 0)
+          expect send(station, at_seconds([10], middle), id) == (1, 0, 0, 0, 0)
         },
       )
 
@@ -91,7 +84,7 @@ test "a batch that races a later one is either taken or reported lost" {
 
     outcomes.sort()
     outcomes.dedup()
-    expect outcomes == [(0, 9, 9, 0), (9, 0, 0, 0)]
+    expect outcomes == [(9, 0, 0, 0, 0), (9, 9, 0, 0, 0)]
   })
 }
 
@@ -101,20 +94,50 @@ test "a dock from before holes were saved never calls its old samples lost" {
     "insert into station (name) values ('Bay 1')",
     """
       insert into dock (station_id, name, high_mv, low_mv, hold_ms, max_gap_ms, last_sample_at)
-      values (1, 'A', 3000, 1000, 2000, 5000, '2026-12-01T08:00:10Z'), (1, 'B', 3000, 1000, 2000, 5000, null)
+      values (1, 'A', 3000, 1000, 2000, 5000, '2026-12-01T00:00:10Z'), (1, 'B', 3000, 1000, 2000, 5000, null)
       """,
   ]
 
   settings: [Str] = ["ADMIN_NAME=olga", "ADMIN_PASSWORD=the first password"]
   test_db.run(main.main, steps, settings: settings, inserts: inserts, () => {
     station = issue_key(operator(), 1)
-    expect send(station, each_second(0, 10, middle)) == (0, 11, 0, 0)
+    expect send(station, each_second(0, 10, middle)) == (0, 0, 11, 0, 0)
 
     // A gap that begins at its newest sample counts, and so does a first sample that's still to
     // come.
-    expect send(station, at_seconds([20], middle)) == (1, 0, 0, 0)
-    expect send(station, each_second(0, 20, middle)) == (0, 21, 9, 0)
-    expect send(station, at_seconds([10, 9], middle), dock_id: 2) == (1, 1, 1, 0)
+    expect send(station, at_seconds([20], middle)) == (1, 0, 0, 0, 0)
+    expect send(station, each_second(0, 20, middle)) == (9, 9, 12, 0, 0)
+    expect send(station, at_seconds([10, 9], middle), dock_id: 2) == (2, 1, 0, 0, 0)
+  })
+}
+
+test "a hole from before late samples were taken stays unfilled, and a later one is filled" {
+  steps = database.Migrations.steps[..15]
+  inserts: [Sql] = [
+    "insert into station (name) values ('Bay 1')",
+    """
+      insert into dock (
+        station_id, name, high_mv, low_mv, hold_ms, max_gap_ms, last_sample_at, high_since, event_count)
+      values (1, 'A', 3000, 1000, 2000, 5000, '2026-12-01T00:00:21Z', '2026-12-01T00:00:20Z', 2);
+      insert into hole values
+        (1, null, '2026-12-01T00:00:00Z'), (1, '2026-12-01T00:00:09Z', '2026-12-01T00:00:20Z');
+      insert into event values
+        (1, 1, default, 'attach', '2026-12-01T00:00:02Z', '0', '0'),
+        (1, 2, default, 'unknown', '2026-12-01T00:00:09Z', '7 s', '0');
+      insert into latest_event values (1, 'unknown', '2026-12-01T00:00:09Z', '7 s', '0')
+      """,
+  ]
+
+  settings: [Str] = ["ADMIN_NAME=olga", "ADMIN_PASSWORD=the first password"]
+  test_db.run(main.main, steps, settings: settings, inserts: inserts, () => {
+    olga = operator()
+    station = issue_key(olga, 1)
+    expect events_of(olga) == "attach 2, unknown 9" and docked_seconds(olga) == "7"
+    expect send(station, each_second(30, 39)) == (10, 0, 0, 0, 1)
+
+    // The hold that was under way at the upgrade runs on.
+    expect send(station, each_second(-5, 39)) == (8, 8, 37, 15, 0)
+    expect events_of(olga) == "attach 2, unknown 9, attach 22" and docked_seconds(olga) == "24"
   })
 }
 

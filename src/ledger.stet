@@ -5,12 +5,15 @@ import sql { Row }
 import server/db { Tx }
 import server/db_group
 import ./access { Operator, Uploader }
+import ./corrections { Correction }
 import ./debounce { Contact, Event, Outcome, Rule, Sample }
 import ./debounce_spec { History, after_batch, are_covered, ignored_times, remembers }
 import ./dock_time { Entry }
 import ./dock_time_spec { follow_on, is_consistent, sums_up }
 import ./holes
-import ./holes_spec { holes_are_past, is_in_hole, lost_count }
+import ./holes_spec { holes_are_past }
+import ./late
+import ./refill
 
 data Dock is Row { station_id: Int, rule: Rule, contact: Contact, event_count: Int }
 
@@ -70,8 +73,15 @@ fn Dock.set_rule(edit self, rule: Rule) {
   @contact.drop_holds()
 }
 
-// `lost` counts the ignored samples that the dock can't have seen. `save_batch` looks that up.
-pub data Receipt is Json { accepted: Int, ignored: Int, lost: Int = 0, new_events: Int }
+// `late` counts some of the accepted samples, and `lost` some of the ignored ones. `new_events` is
+// the change in the dock's count of events, which late samples can lower.
+pub data Receipt is Json {
+  accepted: Int,
+  late: Int = 0,
+  ignored: Int,
+  lost: Int = 0,
+  new_events: Int,
+}
 
 data DockRows { dock: Dock? = none, latest: Entry? = none }
 
@@ -131,6 +141,7 @@ fn DockRows.set_rule(edit self, rule: Rule) {
 // A dock can have millions of events, so an upload's group has only those that it adds.
 data Upload { stored: DockRows = DockRows {}, new_events: Numbered = Map() }
 
+// Reads the batch's new samples. It ignores the rest, which `save_batch` then looks at again.
 fn Upload.apply(edit self, station_id: Int, samples: [Sample]) -> (Receipt, Outcome) {
   // Another station's dock is refused, as if it didn't exist.
   claim succeeds == (old @stored.dock is some(dock) and dock.station_id == station_id)
@@ -190,20 +201,7 @@ fn Upload.apply(edit self, station_id: Int, samples: [Sample]) -> (Receipt, Outc
     }
   }
 
-  // The ignored times that lie in the dock's holes, old or new, are as many as the spec calls lost.
-  claim every before: History {
-    if succeeds and (old @stored).stand_for(before) and old @stored.dock is some(dock) {
-      result.1.ignored.count(at => is_in_hole(before.holes + result.1.holes, at))
-        == lost_count(before, dock.rule, samples)
-    }
-  } by {
-    if old @stored.dock is some(dock) {
-      all_holes = before.holes + result.1.holes
-      holes_spec.counting_afterward_is_exact(before, dock.rule, samples, all_holes)
-    }
-  }
-
-  // A resent batch saves nothing.
+  // A batch with no new sample saves nothing here.
   claim if succeeds
       and old @stored.dock is some(dock)
       and are_covered(samples, dock.contact.last_sample_at) {
@@ -240,6 +238,14 @@ fn Upload.apply(edit self, station_id: Int, samples: [Sample]) -> (Receipt, Outc
   (Receipt { accepted: samples.size - ignored, ignored, new_events: events.size }, outcome)
 }
 
+fn Upload.correct(edit self, contact: Contact, correction: Correction) {
+  edit dock = @stored.dock else fail error.not_found()
+  dock.contact = contact
+  dock.event_count = correction.spared
+  @stored.latest = correction.last_spared
+  @new_events = dock.number(edit @stored.latest, correction.added)
+}
+
 fn DockRows.tables(edit self, edit tables: db_group.Tables) {
   tables.row("dock (id)", edit @dock)
   tables.row("latest_event (dock_id)", edit @latest)
@@ -250,13 +256,17 @@ fn event_table(edit events: Numbered, edit tables: db_group.Tables) {
   tables.lock_by(["dock_id"])
 }
 
-// Runs the samples through the dock's rule. Uploads for one dock take turns, under its group's
-// lock.
-pub fn save_batch(edit tx: Tx, by: Uploader, dock_id: Int, samples: [Sample]) -> Receipt {
+// Makes the change under the dock's lock, which is held until the transaction ends. Returns its
+// result, and the dock before and after it.
+fn update<T: Owned>(
+  edit tx: Tx,
+  dock_id: Int,
+  change: pure fn(edit Upload) -> T fails error.Error,
+) -> (T, Dock, Dock) {
   // No event has this number yet, so the second group starts empty.
   batch = db_group.next_id(edit tx, "event (batch)")
   (dock_key, batch_key) = (db_group.key(["{dock_id}"]), db_group.key(["{dock_id}", "{batch}"]))
-  ((receipt, outcome), _) = db_group.update_several(
+  ((before, found), saved) = db_group.update_several(
     edit tx,
     Upload {},
     (upload, groups) => {
@@ -269,13 +279,49 @@ pub fn save_batch(edit tx: Tx, by: Uploader, dock_id: Int, samples: [Sample]) ->
         fail error.new(500, "a dock's rows disagree with its events")
       }
 
-      upload.apply(by.station_id, samples)
+      (error.found(upload.stored.dock), change(edit upload))
     },
   )
 
+  (found, before, saved.stored.dock else panic("no change removes a dock"))
+}
+
+// Reads the batch's new samples, and then fills holes with its late ones. That's the same as taking
+// them in the order given, since a new sample changes nothing before the newest so far.
+pub fn save_batch(edit tx: Tx, by: Uploader, dock_id: Int, samples: [Sample]) -> Receipt {
+  ((receipt, outcome), before, dock) =
+    update(edit tx, dock_id, upload => upload.apply(by.station_id, samples))
+
   // The holes are saved first, since a sample can fall in one that its own batch made.
   holes.save(edit tx, by, dock_id, outcome.holes, outcome.openings)
-  Receipt { ..receipt, lost: holes.count_within(edit tx, by, dock_id, outcome.ignored) }
+  spans = holes.around(edit tx, by, dock_id, outcome.ignored)
+  choice = late.choose(before.contact.last_sample_at, spans, samples)
+  after = if choice.late.is_empty() { dock } else { fill(edit tx, by, dock_id, dock, choice.late) }
+
+  Receipt {
+    accepted: receipt.accepted + choice.late.size,
+    late: choice.late.size,
+    ignored: receipt.ignored - choice.late.size,
+    lost: choice.lost,
+    new_events: after.event_count - before.event_count,
+  }
+}
+
+// Each event has a number and running totals, so all from the first that changes are saved again.
+fn fill(edit tx: Tx, by: Uploader, dock_id: Int, dock: Dock, samples: [Sample]) -> Dock {
+  fillings = holes.fillings_for(edit tx, by, dock_id, samples)
+  start = fillings[0].hole.starts_at()
+  saved = corrections.entries_from(edit tx, by, dock_id, dock.event_count, start)
+
+  var contact = dock.contact
+  outcome = refill.refill(edit contact, fillings, saved.map(entry => entry.event))
+  correction = corrections.between(dock.event_count, saved, outcome.events)
+
+  holes.remove(edit tx, by, dock_id, fillings)
+  holes.save(edit tx, by, dock_id, outcome.holes, outcome.openings)
+  corrections.remove_unspared(edit tx, by, dock_id, dock.event_count, correction.spared)
+  (_, _, after) = update(edit tx, dock_id, upload => upload.correct(contact, correction))
+  after
 }
 
 pub fn save_rule(edit tx: Tx, _: Operator, dock_id: Int, rule: Rule) {

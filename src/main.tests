@@ -88,9 +88,9 @@ pub fn sheet_rows(viewer: TestClient, month: Str) -> List<Text> {
   csv.rows(viewer.get("/dock-time/{month}").body, ',')[1..].map(cells => cells.join(" | "))
 }
 
-// Some tests count in seconds from 08:00 on the first of December, with a rule to match.
+// Some tests count in seconds from the start of December, with a rule to match.
 pub const rule_in_seconds: Str = `{"high_mv":3000,"low_mv":1000,"hold_ms":2000,"max_gap_ms":5000}`
-const december_ms = (8 - 90 * 24) * 3_600_000
+const december_ms = -90 * 24 * 3_600_000
 
 pub fn at_seconds(seconds: [Int], mv: Int = high) -> List<(Int, Int)> {
   seconds.map(second => (december_ms + second * 1000, mv))
@@ -98,6 +98,23 @@ pub fn at_seconds(seconds: [Int], mv: Int = high) -> List<(Int, Int)> {
 
 pub fn each_second(first: Int, last: Int, mv: Int = high) -> List<(Int, Int)> {
   at_seconds(List.filled_by(last - first + 1, i => first + i), mv)
+}
+
+// Returns the receipt as (accepted, late, ignored, lost, new_events).
+pub fn send(
+  station: TestClient,
+  readings: [(Int, Int)],
+  dock_id: Int = 1,
+) -> (Int, Int, Int, Int, Int) {
+  reply = upload(station, readings, dock_id)
+  expect reply.status() == 200
+  (
+    reply.int_at("accepted"),
+    reply.int_at("late"),
+    reply.int_at("ignored"),
+    reply.int_at("lost"),
+    reply.int_at("new_events"),
+  )
 }
 
 pub fn events_of(viewer: TestClient) -> Text {

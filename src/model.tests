@@ -1,6 +1,6 @@
 // Compares the whole server with a slow model that keeps every sample. The model is written from
-// SPEC.md and NOTES.md, and calls none of the program's code. Its times are microseconds from the
-// start of March.
+// SPEC.md, NOTES.md and README.md, and calls none of the program's code. Its times are microseconds
+// from the start of March.
 import json
 import server/scenarios { TestClient, kill, start }
 import ./main {
@@ -48,58 +48,90 @@ fn Pause.micros(self, rule: Rule) -> Int {
 
 // ## The model of one dock
 
-// `state` is the dock's once it has taken this reading.
-data Reading { at: Int, mv: Int, follows_gap: Bool, state: Text }
+// `rule_number` counts the changes of rule before this reading, and `state` is the dock's after it.
+data Reading {
+  at: Int,
+  mv: Int,
+  rule: Rule,
+  rule_number: Int,
+  follows_gap: Bool = false,
+  state: Text = "unknown",
+}
 
 data Model {
   rule: Rule = :usual,
-  first_under_rule: Int = 0,  // No hold begins before this reading.
-  readings: List<Reading> = [],
+  rule_number: Int = 0,
+  readings: List<Reading> = [],  // In time order.
   events: List<(Text, Int)> = [],
 }
 
 fn Model.state(self) -> Text { @readings.last()?.state else "unknown" }
 
 fn Model.set_rule(edit self, rule: Rule) {
-  if rule != @rule { @first_under_rule = @readings.size }
+  if rule != @rule { @rule_number += 1 }
   @rule = rule
 }
 
-fn Model.has_held(self, now: Int, is_past: fn(Int) -> Bool) -> Bool {
-  for reading in reverse @readings[@first_under_rule..] {
-    if not is_past(reading.mv) { return false }
-    if now - reading.at >= @rule.hold_ms * 1000 { return true }
+fn has_held(readings: [Reading], is_past: fn(Int) -> Bool) -> Bool {
+  now = readings[readings.size - 1]
+  for reading in reverse readings {
+    if reading.rule_number != now.rule_number or not is_past(reading.mv) { return false }
+    if now.at - reading.at >= now.rule.hold_ms * 1000 { return true }
     if reading.follows_gap { return false }
   }
 
   false
 }
 
-fn Model.receive(edit self, at: Int, mv: Int) {
-  var state = @state(), follows_gap = false
-  if @readings.last()?.at is some(last) {
-    if at <= last { return }
-    follows_gap = at - last > @rule.max_gap_ms * 1000
-    if follows_gap and state != "unknown" {
+// Works out the gaps, the states and the events from the very first reading.
+fn Model.read_all(edit self) {
+  @events = []
+  var state = "unknown"
+  for i in 0..@readings.size {
+    Reading { at, rule, .. } = @readings[i]
+    last = @readings.get(i - 1)?.at else at
+    @readings[i].follows_gap = at - last > rule.max_gap_ms * 1000
+    if @readings[i].follows_gap and state != "unknown" {
       state = "unknown"
       @events.push(("unknown", last))
     }
-  }
 
-  @readings.push(Reading { at, mv, follows_gap, state })
-  if state != "attached" and @has_held(at, voltage => voltage > @rule.high_mv) {
-    @readings[@readings.size - 1].state = "attached"
-    @events.push(("attach", at))
-  } else if state != "detached" and @has_held(at, voltage => voltage < @rule.low_mv) {
-    @readings[@readings.size - 1].state = "detached"
-    @events.push(("detach", at))
+    if state != "attached" and has_held(@readings[..i + 1], voltage => voltage > rule.high_mv) {
+      state = "attached"
+      @events.push(("attach", at))
+    } else if state != "detached"
+        and has_held(@readings[..i + 1], voltage => voltage < rule.low_mv) {
+      state = "detached"
+      @events.push(("detach", at))
+    }
+
+    @readings[i].state = state
   }
 }
 
-// Whether the dock can't have seen a sample that arrives now with this time.
-fn Model.is_lost(self, at: Int) -> Bool {
-  next = @readings.find_where(reading => reading.at >= at) else return false
-  @readings[next].at != at and (next == 0 or @readings[next].follows_gap)
+type Fate = new | late | lost | ignored
+
+const week = 7 * 86_400_000_000
+
+// `last_added` is the time of the last sample that this one's batch added.
+fn Model.receive(edit self, at: Int, mv: Int, last_added: Int?) -> Fate {
+  i = @readings.find_where(reading => reading.at >= at) else {
+    @readings.push(Reading { at, mv, rule: @rule, rule_number: @rule_number })
+    @read_all()
+    return :new
+  }
+
+  next = @readings[i]
+  if next.at == at { return :ignored }
+  is_unseen = i == 0 or next.follows_gap
+  is_recent = @readings[@readings.size - 1].at - at <= week
+  if not (is_recent and (is_unseen or @readings[i - 1].at == last_added)) {
+    return if is_unseen { :lost } else { :ignored }
+  }
+
+  @readings.insert(i, Reading { at, mv, rule: next.rule, rule_number: next.rule_number })
+  @read_all()
+  :late
 }
 
 // Adds up the time from each sample to the next, and not from events as the program does.
@@ -126,11 +158,15 @@ table DockName | id: Int | row_start: Str {
 
 type Repeats = Int where 1 <= it <= 3
 
+type Order = oldest_batch | newest_batch | all_backward
+
 type Action =
   | take_samples(Pause, Voltage, Repeats)
   | set_clock_back(Pause, Repeats)
+  | set_clock_back_a_week
   | send
-  | lose
+  | hold_back
+  | send_held_back(Order)
   | resend_all
   | set_rule(Rule)
   | restart
@@ -145,6 +181,7 @@ data Dock {
   now: Int = -1_000_000,
   taken: List<(Int, Int)> = [],
   first_unsent: Int = 0,
+  held_back: List<List<(Int, Int)>> = [],
 }
 
 fn time_of(micros: Int) -> Text { "{start_of_march() + 1us * micros}" }
@@ -154,20 +191,37 @@ fn in_seconds(micros: Int) -> Text {
   "{micros / 1_000_000}.{fraction}".trim_end_chars("0").trim_suffix(".")
 }
 
-fn Dock.send_from(edit self, first: Int) {
-  (batch, before) = (@taken[first..], @model)
-  var lost = 0
+fn Dock.send(edit self, batch: [(Int, Int)]) {
+  before = @model
+  var fates = List<Fate>(), last_added: Int? = none
   for (at, mv) in batch {
-    if @model.is_lost(at) { lost += 1 }
-    @model.receive(at, mv)
+    fate = @model.receive(at, mv, last_added)
+    if fate is :new | :late { last_added = at }
+    fates.push(fate)
   }
 
   samples = batch.map(((at, mv)) => "\{\"at\":\"{time_of(at)}\",\"mv\":{mv}}").join(",")
   receipt = @station.post("/docks/{@name.id}/samples", "\{\"samples\":[{samples}]}")
   accepted = @model.readings.size - before.readings.size
   expect receipt.int_at("accepted") == accepted
-  expect receipt.int_at("ignored") == batch.size - accepted and receipt.int_at("lost") == lost
+    and receipt.int_at("ignored") == batch.size - accepted
+  expect receipt.int_at("late") == fates.count(fate => fate == :late)
+  expect receipt.int_at("lost") == fates.count(fate => fate == :lost)
   expect receipt.int_at("new_events") == @model.events.size - before.events.size
+
+  // No time that was counted has changed, and the same batch again would add nothing.
+  for i in 1..before.readings.size {
+    (earlier, later) = (before.readings[i - 1], before.readings[i])
+    if earlier.state != "unknown" and not later.follows_gap {
+      expect @model.micros_in(earlier.state, earlier.at, later.at) == later.at - earlier.at
+    }
+  }
+
+  for (at, mv) in batch { expect @model.receive(at, mv, none) is :lost | :ignored }
+}
+
+fn Dock.send_from(edit self, first: Int) {
+  @send(copy @taken[first..])
   @first_unsent = @taken.size
 }
 
@@ -178,9 +232,16 @@ fn Dock.act(edit self, operator: TestClient, action: Action) {
       @taken.push((@now, voltage.mv))
     }
     :set_clock_back(pause, repeats) => @now -= repeats * pause.micros(@model.rule)
+    :set_clock_back_a_week => @now -= week
     :send => @send_from(@first_unsent)
     :resend_all => @send_from(0)
-    :lose => @first_unsent = @taken.size
+    :hold_back => {
+      @held_back.push(@taken[@first_unsent..])
+      @first_unsent = @taken.size
+    }
+    :send_held_back(:oldest_batch) => if not @held_back.is_empty() { @send(@held_back.remove(0)) }
+    :send_held_back(:newest_batch) => if @held_back.pop() is some(batch) { @send(batch) }
+    :send_held_back(:all_backward) => @send(@held_back.flat_map(batch => batch).reversed())
     :set_rule(rule) => {
       expect operator.put("/docks/{@name.id}/rule", rule.as_json()).status() == 200
       @model.set_rule(rule)
@@ -299,5 +360,28 @@ test "the server agrees with the model around a hole, wherever the batch is spli
     run + [Action.send, :resend_all],
     run[..cut] + [Action.send] + run[cut..],
     run.flat_map(action => [action, :send]),
+  )
+}
+
+// Generated actions seldom leave several gaps and then fill them. Here the second run of samples
+// that's sent in time is too short for a hold, and a new rule may come on either side of it.
+test "the server agrees with the model as gaps are filled in any order" {
+  set_time_limit(5m)
+  (order, voltage) = (each(Order.all), each(Voltage.highest, :lowest))
+  in_time: List<Action> = [:take_samples(:short, :highest, 2), :send]
+  backlog: List<Action> = [
+    :take_samples(:longest, :lowest, 2),
+    :hold_back,
+    :take_samples(:short, voltage, 3),
+    :take_samples(:tick, :highest, 1),
+    :hold_back,
+  ]
+  change: List<Action> = [:set_rule(:strict), :set_rule(each(Rule.usual, :instant))]
+  catch_up = List.filled(4, Action.send_held_back(order)) + [Action.resend_all]
+
+  compare(
+    backlog + in_time + backlog + in_time + backlog + in_time + catch_up + in_time,
+    in_time + backlog + change + in_time + backlog + in_time + in_time + catch_up,
+    in_time + backlog + in_time + change + backlog + in_time + change + catch_up + in_time,
   )
 }

@@ -20,7 +20,7 @@ test "a hold carries on into the next batch, even after a restart" {
   with_server(() => {
     (olga, station) = set_up()
     expect upload(station, [(0, high), (100, high)]).body
-      == `{"accepted":2,"ignored":0,"lost":0,"new_events":0}`
+      == `{"accepted":2,"late":0,"ignored":0,"lost":0,"new_events":0}`
 
     kill()
     start([])
@@ -36,9 +36,10 @@ test "a resent batch adds no events, even after later ones" {
     (_, station) = set_up()
     first = [(0, high), (200, high)]
     _ = upload(station, first)
-    expect upload(station, first).body == `{"accepted":0,"ignored":2,"lost":0,"new_events":0}`
+    expect upload(station, first).body
+      == `{"accepted":0,"late":0,"ignored":2,"lost":0,"new_events":0}`
     expect upload(station, [(200, high), (300, low), (500, low)]).body
-      == `{"accepted":2,"ignored":1,"lost":0,"new_events":1}`
+      == `{"accepted":2,"late":0,"ignored":1,"lost":0,"new_events":1}`
 
     expect upload(station, first).int_at("new_events") == 0
     expect upload(station, []).int_at("accepted") == 0
@@ -46,13 +47,13 @@ test "a resent batch adds no events, even after later ones" {
   })
 }
 
-test "a batch that comes late doesn't fill its hole" {
+test "a batch that comes late fills its hole" {
   with_server(() => {
     (olga, station) = set_up()
     _ = upload(station, [(0, high), (200, high)])
     _ = upload(station, [(1000, high)])
-    expect upload(station, [(400, high), (800, high)]).int_at("ignored") == 2
-    expect saved_kinds() == "attach unknown" and olga.get("/docks/1").text_at("state") == "unknown"
+    expect upload(station, [(400, high), (800, high)]).int_at("late") == 2
+    expect saved_kinds() == "attach" and olga.get("/docks/1").text_at("state") == "attached"
   })
 }
 
@@ -88,9 +89,11 @@ test "a clock step inside a batch costs only the samples that aren't newer" {
   with_server(() => {
     (olga, station) = set_up(rule_in_seconds)
     batch = each_second(0, 3) + each_second(2, 3, low) + each_second(4, 5)
-    expect upload(station, batch).body == `{"accepted":6,"ignored":2,"lost":0,"new_events":1}`
+    expect upload(station, batch).body
+      == `{"accepted":6,"late":0,"ignored":2,"lost":0,"new_events":1}`
     expect events_of(olga) == "attach 2" and docked_seconds(olga) == "3"
-    expect upload(station, batch).body == `{"accepted":0,"ignored":8,"lost":0,"new_events":0}`
+    expect upload(station, batch).body
+      == `{"accepted":0,"late":0,"ignored":8,"lost":0,"new_events":0}`
   })
 }
 
@@ -98,13 +101,13 @@ test "a batch isn't sorted, and a bad time among ignored samples still refuses i
   with_server(() => {
     (olga, station) = set_up(rule_in_seconds)
     expect upload(station, at_seconds([0, 1, 2, 20, 10, 21, 22])).body
-      == `{"accepted":6,"ignored":1,"lost":1,"new_events":3}`
+      == `{"accepted":7,"late":1,"ignored":0,"lost":0,"new_events":3}`
     expect events_of(olga) == "attach 2, unknown 2, attach 22"
 
     in_1969 = -57 * 365 * 86_400
     refused = upload(station, at_seconds([23, in_1969, 24]))
     expect refused.status() == 400 and refused.text_at("code") == "bad_clock"
-    expect olga.get("/docks/1").text_at("last_sample_at") == "2026-12-01T08:00:22.000Z"
+    expect olga.get("/docks/1").text_at("last_sample_at") == "2026-12-01T00:00:22.000Z"
   })
 }
 
@@ -207,13 +210,15 @@ fn expect_refused(statement: sql.Statement) {
   expect as_another_program(statement) fails error.Error { status: 500, .. }
 }
 
-test "the database refuses to edit or delete an event" {
+test "the database refuses to edit an event, or to lose one that its dock counts" {
   with_server(() => {
     (_, station) = set_up()
-    _ = upload(station, [(0, high), (200, high)])
+    _ = upload(station, [(0, high), (200, high), (300, low), (500, low)])
     expect_refused("update event set kind = 'detach'")
     expect_refused("delete from event")
-    expect saved_kinds() == "attach"
+    expect_refused("delete from event where number = 1")
+    expect_refused("delete from event where number = 2")
+    expect saved_kinds() == "attach detach"
   })
 }
 

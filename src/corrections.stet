@@ -1,0 +1,46 @@
+// What late samples change in a dock's saved events. Only src/ledger calls these, while it holds
+// the dock's lock.
+import server/db { Tx }
+import ./access { Uploader }
+import ./debounce { Event }
+import ./dock_time { Entry }
+
+// A dock's first `spared` events stay, and `added` takes the place of the rest.
+pub data Correction { spared: Int, last_spared: Entry?, added: List<Event> }
+
+// `saved` has the last of the dock's entries, and `events` is what their events should be. Both
+// begin with an event that stays, unless they're all that the dock has.
+pub fn between(event_count: Int, saved: [Entry], events: [Event]) -> Correction {
+  var same = 0
+  while same < saved.size and events.get(same) == saved[same].event { same += 1 }
+
+  spared = event_count - saved.size + same
+  if same == 0 and spared != 0 { panic("the event before a hole was changed") }
+  Correction { spared, last_spared: saved.get(same - 1), added: events[same..] }
+}
+
+// Returns the dock's entries from the last one before `time`, or else all of them.
+pub fn entries_from(
+  edit tx: Tx,
+  by: Uploader,
+  dock_id: Int,
+  event_count: Int,
+  time: Moment?,
+) -> List<Entry> {
+  events = access.events_for(by)
+  tx.all<Entry>("""
+    select kind, at, docked, empty from {events}
+    where dock_id = {dock_id} and number <= {event_count} and number >= coalesce((
+      select earlier.number from {events} earlier
+      where earlier.dock_id = {dock_id} and earlier.at < {time}
+      order by earlier.at desc, earlier.number desc limit 1), 1)
+    order by number
+    """)
+}
+
+pub fn remove_unspared(edit tx: Tx, by: Uploader, dock_id: Int, event_count: Int, spared: Int) {
+  tx.execute("""
+    delete from {access.events_for(by)}
+    where dock_id = {dock_id} and number > {spared} and number <= {event_count}
+    """)
+}
