@@ -8,6 +8,7 @@ limits src/main.stet
   // One file says which rows a statement can reach. Plain SQL can reach any.
   only src/access may use server/tables
   only src/ledger may use db.unchecked  // for its groups' keys
-  only src/ledger may use src/holes.save, src/holes.remove, src/corrections.remove_unspared  // under the dock's lock
-  only src/corrections may use src/access.events_for
+  only src/ledger may use src/holes.save, src/holes.remove  // under the dock's lock
+  only src/ledger may use src/corrections.remove_unspared, src/corrections.save_revision
+  only src/corrections may use src/access.events_for, src/access.revisions_for
   only src/operators may use members.allowed_by_app  // since operators remove their equals

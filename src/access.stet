@@ -48,12 +48,15 @@ Docks is tables.Shared {
   name = "dock"
   fixed = [
     "station_id", "high_mv", "low_mv", "hold_ms", "max_gap_ms", "state", "last_sample_at",
-    "high_since", "low_since", "resumed_at", "event_count",
+    "high_since", "low_since", "resumed_at", "event_count", "revision",
   ]
 }
 
 pub type Events {}
 Events is tables.Shared { name = "event" }
+
+pub type Revisions {}
+Revisions is tables.Shared { name = "revision" }
 
 pub type Holes {}
 Holes is tables.Shared { name = "hole" }
@@ -70,9 +73,11 @@ pub fn operators_for(_: Operator) -> sql.Rows<members_sql.MemberName> { members_
 pub fn removals_for(_: Operator) -> sql.Writable<Removals, sql.Everyone> { Removals.rows() }
 
 pub fn events_for(_: Uploader) -> sql.Writable<Events, sql.Everyone> { Events.rows() }
+pub fn revisions_for(_: Uploader) -> sql.Writable<Revisions, sql.Everyone> { Revisions.rows() }
 pub fn holes_for(_: Uploader) -> sql.Writable<Holes, sql.Everyone> { Holes.rows() }
 pub fn openings_for(_: Uploader) -> sql.Writable<Openings, sql.Everyone> { Openings.rows() }
 
 pub fn visible_stations(_: SignedIn<Text>) -> sql.Rows<Stations> { Stations.rows().read_only() }
 pub fn visible_docks(_: SignedIn<Text>) -> sql.Rows<Docks> { Docks.rows().read_only() }
 pub fn visible_events(_: SignedIn<Text>) -> sql.Rows<Events> { Events.rows().read_only() }
+pub fn visible_revisions(_: SignedIn<Text>) -> sql.Rows<Revisions> { Revisions.rows().read_only() }

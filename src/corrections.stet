@@ -44,3 +44,13 @@ pub fn remove_unspared(edit tx: Tx, by: Uploader, dock_id: Int, event_count: Int
     where dock_id = {dock_id} and number > {spared} and number <= {event_count}
     """)
 }
+
+// A dashboard only needs the least that was spared since its revision, so an earlier revision that
+// spared no fewer is forgotten. A steady dock then has one row, however many gaps are filled.
+pub fn save_revision(edit tx: Tx, by: Uploader, dock_id: Int, number: Int, spared: Int) {
+  revisions = access.revisions_for(by)
+  tx.execute("delete from {revisions} where dock_id = {dock_id} and spared >= {spared}")
+  tx.execute(
+    "insert into {revisions} (dock_id, number, spared) values ({dock_id}, {number}, {spared})"
+  )
+}

@@ -153,5 +153,17 @@ pub Migrations is db.Schema {
         end
         """,
     ),
+    db.step(
+      "create_revision",
+      """
+        alter table dock add column revision bigint not null default 0;
+        create table revision (
+          dock_id bigint not null references dock,
+          number bigint not null,
+          spared bigint not null,
+          primary key (dock_id, number));
+        create unique index revision_by_spared on revision (dock_id, spared)
+        """,
+    ),
   ]
 }

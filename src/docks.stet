@@ -28,6 +28,7 @@ data DockView {
   state: State,
   last_sample_at: Moment?,
   event_count: Int,
+  revision: Int,
   is_silent: Bool = false,
 }
 

@@ -6,7 +6,7 @@ with scenarios
 test "a dock's events are listed oldest first, from any number" {
   with_server(() => {
     (olga, station) = set_up()
-    expect olga.get("/docks/1/events").body == `{"items":[],"has_more":false}`
+    expect olga.get("/docks/1/events").body == `{"items":[],"has_more":false,"revision":0,"kept":0}`
     _ = upload(station, [(0, high), (200, high), (300, low), (500, low), (600, low), (5000, low)])
     expect olga.get("/docks/1").int_at("event_count") == 3
 
@@ -17,7 +17,7 @@ test "a dock's events are listed oldest first, from any number" {
     expect first.json_at("items.1")
       == `{"number":2,"kind":"detach","at":"2027-03-01T00:00:00.500Z"}`
     expect olga.get("/docks/1/events?after=2").body
-      == `{"items":[{"number":3,"kind":"unknown","at":"2027-03-01T00:00:00.600Z"}],"has_more":false}`
+      == `{"items":[{"number":3,"kind":"unknown","at":"2027-03-01T00:00:00.600Z"}],"has_more":false,"revision":0,"kept":2}`
 
     expect olga.get("/docks/1/events?after=-1").status() == 400
     expect olga.get("/docks/2/events").status() == 404

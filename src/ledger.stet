@@ -15,7 +15,13 @@ import ./holes_spec { holes_are_past }
 import ./late
 import ./refill
 
-data Dock is Row { station_id: Int, rule: Rule, contact: Contact, event_count: Int }
+data Dock is Row {
+  station_id: Int,
+  rule: Rule,
+  contact: Contact,
+  event_count: Int,
+  revision: Int = 0,
+}
 
 // A dock's events are numbered from 1, with none missing.
 type Numbered = Map<Int, Entry>
@@ -238,8 +244,10 @@ fn Upload.apply(edit self, station_id: Int, samples: [Sample]) -> (Receipt, Outc
   (Receipt { accepted: samples.size - ignored, ignored, new_events: events.size }, outcome)
 }
 
-fn Upload.correct(edit self, contact: Contact, correction: Correction) {
+// `old_count` is from before the batch, since no dashboard has seen the events that it added.
+fn Upload.correct(edit self, contact: Contact, correction: Correction, old_count: Int) {
   edit dock = @stored.dock else fail error.not_found()
+  if correction.spared < old_count { dock.revision += 1 }
   dock.contact = contact
   dock.event_count = correction.spared
   @stored.latest = correction.last_spared
@@ -296,7 +304,11 @@ pub fn save_batch(edit tx: Tx, by: Uploader, dock_id: Int, samples: [Sample]) ->
   holes.save(edit tx, by, dock_id, outcome.holes, outcome.openings)
   spans = holes.around(edit tx, by, dock_id, outcome.ignored)
   choice = late.choose(before.contact.last_sample_at, spans, samples)
-  after = if choice.late.is_empty() { dock } else { fill(edit tx, by, dock_id, dock, choice.late) }
+  after = if choice.late.is_empty() {
+    dock
+  } else {
+    fill(edit tx, by, dock_id, dock, before.event_count, choice.late)
+  }
 
   Receipt {
     accepted: receipt.accepted + choice.late.size,
@@ -308,7 +320,14 @@ pub fn save_batch(edit tx: Tx, by: Uploader, dock_id: Int, samples: [Sample]) ->
 }
 
 // Each event has a number and running totals, so all from the first that changes are saved again.
-fn fill(edit tx: Tx, by: Uploader, dock_id: Int, dock: Dock, samples: [Sample]) -> Dock {
+fn fill(
+  edit tx: Tx,
+  by: Uploader,
+  dock_id: Int,
+  dock: Dock,
+  old_count: Int,
+  samples: [Sample],
+) -> Dock {
   fillings = holes.fillings_for(edit tx, by, dock_id, samples)
   start = fillings[0].hole.starts_at()
   saved = corrections.entries_from(edit tx, by, dock_id, dock.event_count, start)
@@ -320,7 +339,11 @@ fn fill(edit tx: Tx, by: Uploader, dock_id: Int, dock: Dock, samples: [Sample]) 
   holes.remove(edit tx, by, dock_id, fillings)
   holes.save(edit tx, by, dock_id, outcome.holes, outcome.openings)
   corrections.remove_unspared(edit tx, by, dock_id, dock.event_count, correction.spared)
-  (_, _, after) = update(edit tx, dock_id, upload => upload.correct(contact, correction))
+  (_, _, after) = update(edit tx, dock_id, upload => upload.correct(contact, correction, old_count))
+  if after.revision != dock.revision {
+    corrections.save_revision(edit tx, by, dock_id, after.revision, correction.spared)
+  }
+
   after
 }
 

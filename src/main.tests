@@ -117,11 +117,13 @@ pub fn send(
   )
 }
 
-pub fn events_of(viewer: TestClient) -> Text {
+pub fn events_in(reply: Reply) -> Text {
   start_time = start_of_march() + Duration.from_ms(december_ms)
-  events = json.decode<List<Event>>(viewer.get("/docks/1/events").json_at("items"))
+  events = json.decode<List<Event>>(reply.json_at("items"))
   events.map(event => "{event.kind.name} {(event.at - start_time).float_seconds()}").join(", ")
 }
+
+pub fn events_of(viewer: TestClient) -> Text { events_in(viewer.get("/docks/1/events")) }
 
 pub fn docked_seconds(viewer: TestClient) -> Text {
   csv.rows(viewer.get("/dock-time/2026-12").body, ',')[1][3]

@@ -63,6 +63,7 @@ data Model {
   rule_number: Int = 0,
   readings: List<Reading> = [],  // In time order.
   events: List<(Text, Int)> = [],
+  spared: List<Int> = [],  // By each revision.
 }
 
 fn Model.state(self) -> Text { @readings.last()?.state else "unknown" }
@@ -169,11 +170,13 @@ type Action =
   | send_held_back(Order)
   | resend_all
   | set_rule(Rule)
+  | poll
   | restart
 
 type Actions = List<Action> where it.size <= 24
 
-// A dock as its station sees it. Its clock starts so that March begins partway through.
+// A dock as its station and a dashboard see it. Its clock starts so that March begins partway
+// through.
 data Dock {
   name: DockName,
   station: TestClient,
@@ -182,6 +185,8 @@ data Dock {
   taken: List<(Int, Int)> = [],
   first_unsent: Int = 0,
   held_back: List<List<(Int, Int)>> = [],
+  shown: List<(Text, Text)> = [],
+  revision: Int = 0,
 }
 
 fn time_of(micros: Int) -> Text { "{start_of_march() + 1us * micros}" }
@@ -189,6 +194,33 @@ fn time_of(micros: Int) -> Text { "{start_of_march() + 1us * micros}" }
 fn in_seconds(micros: Int) -> Text {
   fraction = (micros % 1_000_000).zero_pad(6)
   "{micros / 1_000_000}.{fraction}".trim_end_chars("0").trim_suffix(".")
+}
+
+fn count_same(a: [(Text, Int)], b: [(Text, Int)]) -> Int {
+  for i in 0..a.size {
+    if b.get(i) != a[i] { return i }
+  }
+
+  a.size
+}
+
+// The dashboard asks for one page, and returns whether there's more.
+fn Dock.poll(edit self, viewer: TestClient) -> Bool {
+  page = viewer.get("/docks/{@name.id}/events?after={@shown.size}&revision={@revision}&limit=2")
+  kept = page.int_at("kept")
+  expect kept == ([@shown.size] + @model.spared[@revision..]).min()
+
+  @revision = page.int_at("revision")
+  @shown.truncate(kept)
+  for i in 0..page.int_at("items.size") {
+    @shown.push((page.text_at("items.{i}.kind"), page.text_at("items.{i}.at")))
+  }
+
+  expect @revision == @model.spared.size
+  expect @shown == @model.events[..@shown.size].map(((kind, at)) => (kind, time_of(at)))
+  has_more = page.json_at("has_more") == "true"
+  expect has_more == (@shown.size < @model.events.size)
+  has_more
 }
 
 fn Dock.send(edit self, batch: [(Int, Int)]) {
@@ -199,6 +231,9 @@ fn Dock.send(edit self, batch: [(Int, Int)]) {
     if fate is :new | :late { last_added = at }
     fates.push(fate)
   }
+
+  same = count_same(before.events, @model.events)
+  if same < before.events.size { @model.spared.push(same) }
 
   samples = batch.map(((at, mv)) => "\{\"at\":\"{time_of(at)}\",\"mv\":{mv}}").join(",")
   receipt = @station.post("/docks/{@name.id}/samples", "\{\"samples\":[{samples}]}")
@@ -246,6 +281,7 @@ fn Dock.act(edit self, operator: TestClient, action: Action) {
       expect operator.put("/docks/{@name.id}/rule", rule.as_json()).status() == 200
       @model.set_rule(rule)
     }
+    :poll => _ = @poll(operator)
     :restart => {
       kill()
       start([])
@@ -257,6 +293,7 @@ fn Dock.expect_same(self, viewer: TestClient) {
   shown = viewer.get("/docks/{@name.id}")
   expect shown.text_at("state") == @model.state() and shown.json_at("rule") == @model.rule.as_json()
   expect shown.int_at("event_count") == @model.events.size
+  expect shown.int_at("revision") == @model.spared.size
   expect shown.json_at("last_sample_at")
     == (@model.readings.last().map(reading => json.quote(time_of(reading.at))) else "null")
 
@@ -292,7 +329,10 @@ fn compare(a: [Action], b: [Action], c: [Action]) {
       }
     }
 
-    for dock in docks { dock.expect_same(olga) }
+    for edit dock in docks {
+      dock.expect_same(olga)
+      while dock.poll(olga) {}
+    }
 
     day = 86_400_000_000
     for (month, from, to) in [("2027-02", -28 * day, 0), ("2027-03", 0, 31 * day)] {
@@ -377,7 +417,8 @@ test "the server agrees with the model as gaps are filled in any order" {
     :hold_back,
   ]
   change: List<Action> = [:set_rule(:strict), :set_rule(each(Rule.usual, :instant))]
-  catch_up = List.filled(4, Action.send_held_back(order)) + [Action.resend_all]
+  fill: List<Action> = [:poll, :poll, :send_held_back(order), :send_held_back(order)]
+  catch_up = fill + fill + [Action.resend_all]
 
   compare(
     backlog + in_time + backlog + in_time + backlog + in_time + catch_up + in_time,

@@ -1,0 +1,143 @@
+import tasks
+import server/scenarios { TestClient, kill, start }
+import ./main {
+  at_seconds, docked_seconds, each_second, events_in, events_of, low, rule_in_seconds, send, set_up,
+  sheet_rows, with_server,
+}
+
+with scenarios
+
+fn set_up_gapped() -> (TestClient, TestClient) {
+  (olga, station) = set_up(rule_in_seconds)
+  _ = send(station, each_second(0, 59))
+  _ = send(station, each_second(120, 179))
+  expect events_of(olga) == "attach 2, unknown 59, attach 122" and docked_seconds(olga) == "114"
+  expect revision_of(olga) == 0
+  (olga, station)
+}
+
+fn revision_of(viewer: TestClient) -> Int { viewer.get("/docks/1").int_at("revision") }
+
+test "a backlog fills its gap, once" {
+  with_server(() => {
+    (olga, station) = set_up_gapped()
+    expect send(station, each_second(60, 119)) == (60, 60, 0, 0, -2)
+    expect events_of(olga) == "attach 2" and docked_seconds(olga) == "177"
+    expect revision_of(olga) == 1 and olga.get("/docks").int_at("items.0.revision") == 1
+
+    expect olga.get("/docks/1/events?after=3&revision=0").body
+      == `{"items":[],"has_more":false,"revision":1,"kept":1}`
+    expect olga.get("/docks/1/events?after=3").int_at("kept") == 3
+    for bad in [2, -1] {
+      expect olga.get("/docks/1/events?revision={bad}").status() == 400
+    }
+
+    expect send(station, each_second(60, 119)) == (0, 0, 60, 0, 0) and revision_of(olga) == 1
+  })
+}
+
+test "a gap can be filled a part at a time, in any order" {
+  with_server(() => {
+    (olga, station) = set_up_gapped()
+    expect send(station, each_second(80, 99, low)) == (20, 20, 0, 0, 2)
+    page = olga.get("/docks/1/events?after=3&revision=0")
+    expect page.int_at("kept") == 2 and events_in(page) == "detach 82, unknown 99, attach 122"
+    expect [0, 1, 2].map(i => page.int_at("items.{i}.number")) == [3, 4, 5]
+
+    expect send(station, each_second(100, 119, low)) == (20, 20, 0, 0, -1)
+    expect send(station, each_second(60, 79)) == (20, 20, 0, 0, -1)
+    expect events_of(olga) == "attach 2, detach 82, attach 122"
+    expect sheet_rows(olga, "2026-12") == ["1 | Bay 1 | A | 137 | 40 | 2678223"]
+
+    next = olga.get("/docks/1/events?after=5&revision=1&limit=1")
+    expect next.int_at("revision") == 3 and next.int_at("kept") == 1
+    expect events_in(next) == "detach 82" and next.int_at("items.0.number") == 2
+    expect next.json_at("has_more") == "true"
+  })
+}
+
+test "a batch's last samples count, though what's left of the gap is by then an allowed pause" {
+  with_server(() => {
+    (olga, station) = set_up_gapped()
+    expect send(station, each_second(60, 115) + each_second(116, 119, low)) == (60, 60, 0, 0, 0)
+    expect events_of(olga) == "attach 2, detach 118, attach 122" and revision_of(olga) == 1
+  })
+}
+
+test "a late batch that begins inside an allowed pause is ignored there" {
+  with_server(() => {
+    (olga, station) = set_up_gapped()
+    expect send(station, each_second(60, 115)) == (56, 56, 0, 0, -2)
+    expect send(station, each_second(116, 119, low)) == (0, 0, 4, 0, 0)
+    expect events_of(olga) == "attach 2"
+  })
+}
+
+test "samples from before the first can complete a hold, and adding an event isn't a revision" {
+  with_server(() => {
+    (olga, station) = set_up(rule_in_seconds)
+    expect send(station, at_seconds([10, 11])) == (2, 0, 0, 0, 0)
+    expect olga.get("/docks/1").text_at("state") == "unknown"
+
+    expect send(station, at_seconds([8, 9])) == (2, 2, 0, 0, 1)
+    dock = olga.get("/docks/1")
+    expect dock.text_at("state") == "attached" and dock.int_at("revision") == 0
+    expect dock.text_at("last_sample_at") == "2026-12-01T00:00:11.000Z"
+    expect events_of(olga) == "attach 10" and docked_seconds(olga) == "1"
+  })
+}
+
+test "a late sample is judged by the next sample's rule, even after a restart" {
+  with_server(() => {
+    (olga, station) = set_up(rule_in_seconds)
+    _ = send(station, each_second(0, 9))
+    _ = send(station, each_second(30, 39))
+    expect olga.put("/docks/1/rule", rule_in_seconds.replace("5000", "1000")).status() == 200
+    kill()
+    start([])
+
+    expect send(station, at_seconds([14, 19, 24, 29])) == (4, 4, 0, 0, -2)
+    expect events_of(olga) == "attach 2" and docked_seconds(olga) == "37"
+    expect send(station, at_seconds([41])) == (1, 0, 0, 0, 1)
+    expect events_of(olga) == "attach 2, unknown 39"
+  })
+}
+
+test "a late sample may be exactly 7 days older than the newest" {
+  with_server(() => {
+    (olga, station) = set_up(rule_in_seconds)
+    _ = send(station, at_seconds([0, 604_900]))
+    expect send(station, each_second(99, 102)) == (3, 3, 1, 1, 2)
+    expect events_of(olga) == "attach 102, unknown 102"
+    expect send(station, each_second(99, 102)) == (0, 0, 4, 1, 0)
+  })
+}
+
+test "a batch that fills its own gap isn't a revision" {
+  with_server(() => {
+    (olga, station) = set_up(rule_in_seconds)
+    batch = at_seconds([0, 1, 2, 20, 10, 21, 22])
+    expect send(station, batch) == (7, 1, 0, 0, 3)
+    expect events_of(olga) == "attach 2, unknown 2, attach 22" and revision_of(olga) == 0
+    expect send(station, batch) == (0, 0, 7, 0, 0)
+
+    // This one takes away two events that it has just added.
+    expect send(station, each_second(30, 32) + each_second(23, 29)) == (10, 7, 0, 0, 0)
+    expect events_of(olga) == "attach 2, unknown 2, attach 22" and revision_of(olga) == 0
+  })
+}
+
+test "a backlog that's sent twice at once counts once, in both of its months" {
+  with_server(() => {
+    (olga, station) = set_up(rule_in_seconds)
+    _ = send(station, each_second(-20, -11))
+    _ = send(station, each_second(10, 19))
+    expect sheet_rows(olga, "2026-11") == ["1 | Bay 1 | A | 7 | 0 | 2591993"]
+    expect docked_seconds(olga) == "7"
+
+    receipts = simulate(only: [], () => tasks.map_index(2, _ => send(station, each_second(-10, 9))))
+    expect receipts.sorted() == [(0, 0, 20, 0, 0), (20, 20, 0, 0, -2)]
+    expect sheet_rows(olga, "2026-11") == ["1 | Bay 1 | A | 18 | 0 | 2591982"]
+    expect docked_seconds(olga) == "19" and revision_of(olga) == 1
+  })
+}
