@@ -1,8 +1,9 @@
 import tasks
-import server/scenarios { TestClient, kill, start }
+import server/scenarios { TestClient, kill, set_peer, start }
+import server/test_db
 import ./main {
   at_seconds, docked_seconds, each_second, events_in, events_of, low, rule_in_seconds, send, set_up,
-  sheet_rows, with_server,
+  sheet_rows, upload, with_server,
 }
 
 with scenarios
@@ -139,5 +140,84 @@ test "a backlog that's sent twice at once counts once, in both of its months" {
     expect receipts.sorted() == [(0, 0, 20, 0, 0), (20, 20, 0, 0, -2)]
     expect sheet_rows(olga, "2026-11") == ["1 | Bay 1 | A | 18 | 0 | 2591982"]
     expect docked_seconds(olga) == "19" and revision_of(olga) == 1
+  })
+}
+
+test "backlogs and a live batch that race give the same events in any order" {
+  with_server(() => {
+    (olga, station) = set_up_gapped()
+    batches = [each_second(60, 89, low), each_second(90, 119), each_second(180, 189, low)]
+    receipts = simulate(only: [], () => tasks.map_index(3, i => send(station, batches[i])))
+    expect receipts.sum(receipt => receipt.0) == 70 and revision_of(olga) == 2
+    expect events_of(olga) == "attach 2, detach 62, attach 92, detach 182"
+    expect sheet_rows(olga, "2026-12") == ["1 | Bay 1 | A | 150 | 37 | 2678213"]
+  })
+}
+
+test "a dashboard that asks during a correction sees all of it or none of it" {
+  with_server(() => {
+    (olga, station) = set_up_gapped()
+    _ = send(station, each_second(80, 99, low))
+
+    // A request starts in every half of a round trip to the database, so the upload commits between
+    // each two statements of some request.
+    set_peer("sql", :slow(10ms))
+    (pages, _) = tasks.all(
+      () => tasks.map_index(120, i => {
+        _ = tasks.sleep(5ms * i)
+        page = olga.get("/docks/1/events?after=3&revision=0")
+        (page.int_at("revision"), page.int_at("kept"), events_in(page))
+      }),
+      () => send(station, each_second(60, 79)),
+    )
+
+    var seen = pages.sorted()
+    seen.dedup()
+    expect seen
+      == [(1, 2, "detach 82, unknown 99, attach 122"), (2, 1, "detach 82, unknown 99, attach 122")]
+  })
+}
+
+// How many holes, parts of openings and revisions are saved.
+fn row_counts() -> Text {
+  test_db.rows(
+    "select (select count(*) from hole), (select count(*) from opening), (select count(*) from revision)"
+  )[0]
+    .map(cell => cell else "null")
+    .join(" ")
+}
+
+test "whatever fails, a late batch is saved whole or not at all, and a resend completes it" {
+  set_time_limit(5m)
+  with_server(() => {
+    (olga, station) = set_up(rule_in_seconds)
+    _ = send(station, each_second(0, 2) + each_second(10, 12))
+    batch = each_second(3, 9) + at_seconds([13])
+    first = simulate(() => upload(station, batch))
+
+    saved = (events_of(olga), revision_of(olga), docked_seconds(olga), row_counts())
+    expect saved == ("attach 2", 1, "11", "1 1 1")
+      or (saved == ("attach 2, unknown 2, attach 12", 0, "0", "2 2 0")
+        and first.end is not :status(200))
+
+    _ = send(station, batch)
+    expect (events_of(olga), revision_of(olga), docked_seconds(olga), row_counts())
+      == ("attach 2", 1, "11", "1 1 1")
+  })
+}
+
+test "a steady dock takes no more space, even if each backlog follows the next batch" {
+  with_server(() => {
+    (olga, station) = set_up(rule_in_seconds)
+    _ = send(station, each_second(0, 9))
+    for n in 1..=5 {
+      _ = send(station, each_second(20 * n, 20 * n + 9))
+      _ = send(station, each_second(20 * n - 10, 20 * n - 1))
+      expect row_counts() == "1 1 1" and events_of(olga) == "attach 2"
+    }
+
+    _ = send(station, each_second(110, 500))
+    expect row_counts() == "1 1 1" and revision_of(olga) == 5
+    expect olga.get("/docks/1/events?after=3&revision=2").int_at("kept") == 1
   })
 }

@@ -4,6 +4,7 @@ import csv
 import io
 import json
 import os
+import random
 import subprocess
 import time
 import urllib.error
@@ -73,6 +74,13 @@ def kinds_of(operator, dock):
     return [event["kind"] for event in events]
 
 
+def seconds_of(operator, dock, month):
+    """Returns the dock's docked and empty seconds."""
+    sheet = csv.DictReader(io.StringIO(call("GET", f"/dock-time/{month}", operator)[1]))
+    row = next(row for row in sheet if int(row["dock_id"]) == dock)
+    return row["docked_seconds"], row["empty_seconds"]
+
+
 def check_largest_batch(operator):
     # Every sample follows a gap and needs no hold, which gives the most events that a batch can.
     dock, key = add_dock(operator, "largest", hold_ms=0, max_gap_ms=1)
@@ -92,10 +100,71 @@ def check_largest_batch(operator):
     late = batch_of([n * 4.5 for n in reversed(range(MAX_SAMPLES))], lambda _: LOW)
     began = time.monotonic()
     receipt = json_of("POST", path, key, late, copy=1)
-    print(f"the largest late batch took {time.monotonic() - began:.2f} s")
-    assert receipt == {"accepted": 0, "ignored": MAX_SAMPLES, "lost": MAX_SAMPLES // 2, "new_events": 0}
+    print(f"the late batch in the most gaps took {time.monotonic() - began:.2f} s")
+    half = MAX_SAMPLES // 2
+    assert receipt == {"accepted": half, "late": half, "ignored": half, "lost": 0, "new_events": MAX_SAMPLES}
 
-    assert kinds_of(operator, dock) == (["attach", "unknown"] * 5 * MAX_SAMPLES)[:-1]
+    expected = []
+    for second in range(5 * MAX_SAMPLES):
+        expected += ["attach", "unknown"]
+        if second % 9 == 4 and second < 4.5 * MAX_SAMPLES:
+            expected += ["detach", "unknown"]
+    assert kinds_of(operator, dock) == expected[:-1]
+
+
+def check_largest_backlog(operator):
+    # Every sample is an event, so the backlog renumbers 50,000 later ones.
+    dock, key = add_dock(operator, "backlog", hold_ms=0, max_gap_ms=1000)
+    for n in (0, 2, 3, 4, 5, 6, 1):
+        batch = batch_of(range(n * MAX_SAMPLES, (n + 1) * MAX_SAMPLES), lambda s: LOW if s % 2 else HIGH)
+        began = time.monotonic()
+        receipt = json_of("POST", f"/docks/{dock}/samples", key, batch)
+    print(f"the largest backlog took {time.monotonic() - began:.2f} s")
+
+    assert (receipt["late"], receipt["new_events"]) == (MAX_SAMPLES, MAX_SAMPLES - 1)
+    assert kinds_of(operator, dock) == ["attach", "detach"] * (7 * MAX_SAMPLES // 2)
+    assert seconds_of(operator, dock, "2024-02") == ("35000", "34999")
+
+
+def check_racing_backlogs(operator):
+    for n in range(5):
+        dock, key = add_dock(operator, f"backlog {n}", hold_ms=2000, max_gap_ms=5000)
+
+        def send(first, last, copy=0):
+            batch = batch_of(range(first, last + 1), lambda _: HIGH)
+            return tuple(json_of("POST", f"/docks/{dock}/samples", key, batch, copy=copy).values())
+
+        send(-20, -11)
+        send(10, 19)
+        with ThreadPoolExecutor(2) as pool:
+            receipts = sorted(pool.map(lambda copy: send(-10, 9, copy), (0, 1)))
+        assert receipts == [(0, 0, 20, 0, 0), (20, 20, 0, 0, -2)], receipts
+        assert [seconds_of(operator, dock, month)[0] for month in ("2024-01", "2024-02")] == ["18", "19"]
+        assert json_of("GET", f"/docks/{dock}", operator)["revision"] == 1
+
+
+def check_following(operator):
+    """Has a dashboard follow a dock while its minutes arrive in any order, on both copies."""
+    dock, key = add_dock(operator, "followed", hold_ms=2000, max_gap_ms=1000)
+    minutes = random.Random(1).sample(range(60), 60)
+
+    def send(minute):
+        batch = batch_of(range(60 * minute, 60 * minute + 60), lambda s: HIGH if s % 60 < 40 else LOW)
+        return json_of("POST", f"/docks/{dock}/samples", key, batch, copy=minute % 2)["accepted"]
+
+    shown, revision, is_done = [], 0, False
+    with ThreadPoolExecutor(4) as pool:
+        uploads = [pool.submit(send, minute) for minute in minutes]
+        while not is_done:
+            are_sent = all(upload.done() for upload in uploads)
+            page = json_of("GET", f"/docks/{dock}/events?after={len(shown)}&revision={revision}&limit=7", operator)
+            shown, revision = shown[: page["kept"]] + page["items"], page["revision"]
+            is_done = are_sent and not page["has_more"]
+
+    assert [upload.result() for upload in uploads] == [60] * 60
+    assert shown == json_of("GET", f"/docks/{dock}/events", operator)["items"]
+    assert [event["kind"] for event in shown] == ["attach", "detach"] * 60
+    assert seconds_of(operator, dock, "2024-02") == ("2400", "1197")
 
 
 def check_racing_resends(operator):
@@ -116,11 +185,9 @@ def check_racing_resends(operator):
         assert sum(pool.map(lambda sender: send_all(*sender), senders)) == len(docks) * 3000
     print(f"{len(senders) * 50} racing batches took {time.monotonic() - began:.2f} s")
 
-    sheet = csv.DictReader(io.StringIO(call("GET", "/dock-time/2024-02", operator)[1]))
-    rows = {int(row["dock_id"]): row for row in sheet}
     for dock, _ in docks:
         assert kinds_of(operator, dock) == ["attach", "detach"] * 50
-        assert (rows[dock]["docked_seconds"], rows[dock]["empty_seconds"]) == ("2000", "997")
+        assert seconds_of(operator, dock, "2024-02") == ("2000", "997")
 
 
 def start_copy(copy, admin_name):
@@ -162,7 +229,10 @@ try:
 
     token = json_of("POST", "/login", body=LOGIN)["token"]
     check_largest_batch(token)
+    check_largest_backlog(token)
     check_racing_resends(token)
+    check_racing_backlogs(token)
+    check_following(token)
 
     survivor = "olga"
     for newcomer in ("pia", "rut", "sam"):
