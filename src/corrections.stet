@@ -1,5 +1,6 @@
 // What late samples change in a dock's saved events. Only src/ledger calls these, while it holds
 // the dock's lock.
+import sql { Row }
 import server/db { Tx }
 import ./access { Uploader }
 import ./debounce { Event }
@@ -38,11 +39,24 @@ pub fn entries_from(
     """)
 }
 
-pub fn remove_unspared(edit tx: Tx, by: Uploader, dock_id: Int, event_count: Int, spared: Int) {
+data EventRow is Row { dock_id: Int, number: Int, entry: Entry }
+
+// Saves `entries` by their numbers, in place of the events after the first `spared`. They can be
+// far more than a batch adds, and saving them in the dock's group takes several times as long.
+pub fn replace_events(
+  edit tx: Tx,
+  by: Uploader,
+  dock_id: Int,
+  event_count: Int,
+  spared: Int,
+  entries: Map<Int, Entry>,
+) {
+  events = access.events_for(by)
   tx.execute("""
-    delete from {access.events_for(by)}
+    delete from {events}
     where dock_id = {dock_id} and number > {spared} and number <= {event_count}
     """)
+  _ = tx.insert_all(events, entries.map((number, entry) => EventRow { dock_id, number, entry }))
 }
 
 // A dashboard only needs the least that was spared since its revision, so an earlier revision that

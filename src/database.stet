@@ -139,18 +139,27 @@ pub Migrations is db.Schema {
           primary key (dock_id, hole_ends_at, first_at))
         """,
     ).block_rollback(),
-    // Late samples replace a dock's last events, but none that it counts may go missing. Only the
-    // primary key gives this order, so Postgres looks the event up by that.
+    // Late samples replace a dock's last events, but none that it counts may go missing. As one of
+    // db_rules this would slow each insert too. Only the primary key gives this order, and the
+    // settings keep to it even in a plan that Postgres made while the table was small.
     db_rules.drop("event_is_kept"),
-    db_rules.on_delete(
+    db.step(
       "counted_event_is_replaced",
-      "event",
       """
-        case when old.number > (select event_count from dock where id = old.dock_id) then true
-        else old.number = (
-          select number from event where dock_id = old.dock_id and number >= old.number
-          order by number limit 1)
-        end
+        create function check_replaced() returns trigger language plpgsql
+          set enable_seqscan = off set enable_sort = off as $$
+        begin
+          if exists (
+            select from dock
+            where id = old.dock_id and event_count >= old.number and old.number is distinct from (
+              select number from event where dock_id = old.dock_id and number >= old.number
+              order by number limit 1))
+          then raise 'a dock has lost an event that it counts';
+          end if;
+          return null;
+        end $$;
+        create constraint trigger counted_event_is_replaced after delete on event
+          initially deferred for each row execute function check_replaced()
         """,
     ),
     db.step(

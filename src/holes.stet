@@ -89,25 +89,31 @@ pub fn fillings_for(edit tx: Tx, by: Uploader, dock_id: Int, late: [Sample]) -> 
     order by found.at
     """)
 
+  // `is true` has Postgres hash the list. Otherwise a plan that it made while the table was small
+  // may go through the whole list for each row.
+  ends = holes.map(hole => hole.ends_at())
   openings = tx.all<OpeningSample>("""
     select hole_ends_at, sample.at, sample.mv
     from {access.openings_for(by)}, unnest(times, voltages) sample (at, mv)
-    where dock_id = {dock_id} and hole_ends_at = any({holes.map(hole => hole.ends_at())}::timestamptz[])
+    where dock_id = {dock_id} and hole_ends_at >= {ends[0]}
+      and (hole_ends_at in (select unnest({ends}::timestamptz[]))) is true
     order by sample.at
     """)
 
   refill.fillings_of(holes, late, openings)
 }
 
-// Removes the holes and their openings.
+// Removes the holes and their openings. `is true` is there for the same reason as above.
 pub fn remove(edit tx: Tx, by: Uploader, dock_id: Int, fillings: [Filling]) {
   ends = fillings.map(filling => filling.hole.ends_at())
   tx.execute("""
     delete from {access.holes_for(by)}
-    where dock_id = {dock_id} and ends_at = any({ends}::timestamptz[])
+    where dock_id = {dock_id} and ends_at >= {ends[0]}
+      and (ends_at in (select unnest({ends}::timestamptz[]))) is true
     """)
   tx.execute("""
     delete from {access.openings_for(by)}
-    where dock_id = {dock_id} and hole_ends_at = any({ends}::timestamptz[])
+    where dock_id = {dock_id} and hole_ends_at >= {ends[0]}
+      and (hole_ends_at in (select unnest({ends}::timestamptz[]))) is true
     """)
 }

@@ -144,6 +144,22 @@ fn DockRows.set_rule(edit self, rule: Rule) {
   dock.set_rule(rule)
 }
 
+// Returns the entries that follow the spared events. `old_count` is from before the batch, since no
+// dashboard has seen the events that it added.
+fn DockRows.correct(
+  edit self,
+  contact: Contact,
+  correction: Correction,
+  old_count: Int,
+) -> Numbered {
+  edit dock = @dock else fail error.not_found()
+  if correction.spared < old_count { dock.revision += 1 }
+  dock.contact = contact
+  dock.event_count = correction.spared
+  @latest = correction.last_spared
+  dock.number(edit @latest, correction.added)
+}
+
 // A dock can have millions of events, so an upload's group has only those that it adds.
 data Upload { stored: DockRows = DockRows {}, new_events: Numbered = Map() }
 
@@ -244,16 +260,6 @@ fn Upload.apply(edit self, station_id: Int, samples: [Sample]) -> (Receipt, Outc
   (Receipt { accepted: samples.size - ignored, ignored, new_events: events.size }, outcome)
 }
 
-// `old_count` is from before the batch, since no dashboard has seen the events that it added.
-fn Upload.correct(edit self, contact: Contact, correction: Correction, old_count: Int) {
-  edit dock = @stored.dock else fail error.not_found()
-  if correction.spared < old_count { dock.revision += 1 }
-  dock.contact = contact
-  dock.event_count = correction.spared
-  @stored.latest = correction.last_spared
-  @new_events = dock.number(edit @stored.latest, correction.added)
-}
-
 fn DockRows.tables(edit self, edit tables: db_group.Tables) {
   tables.row("dock (id)", edit @dock)
   tables.row("latest_event (dock_id)", edit @latest)
@@ -264,17 +270,14 @@ fn event_table(edit events: Numbered, edit tables: db_group.Tables) {
   tables.lock_by(["dock_id"])
 }
 
-// Makes the change under the dock's lock, which is held until the transaction ends. Returns its
-// result, and the dock before and after it.
-fn update<T: Owned>(
-  edit tx: Tx,
-  dock_id: Int,
-  change: pure fn(edit Upload) -> T fails error.Error,
-) -> (T, Dock, Dock) {
+// Reads the batch's new samples, and then fills holes with its late ones. That's the same as taking
+// them in the order given, since a new sample changes nothing before the newest so far. Uploads for
+// one dock take turns, under its group's lock.
+pub fn save_batch(edit tx: Tx, by: Uploader, dock_id: Int, samples: [Sample]) -> Receipt {
   // No event has this number yet, so the second group starts empty.
   batch = db_group.next_id(edit tx, "event (batch)")
   (dock_key, batch_key) = (db_group.key(["{dock_id}"]), db_group.key(["{dock_id}", "{batch}"]))
-  ((before, found), saved) = db_group.update_several(
+  ((before, (receipt, outcome)), saved) = db_group.update_several(
     edit tx,
     Upload {},
     (upload, groups) => {
@@ -287,47 +290,37 @@ fn update<T: Owned>(
         fail error.new(500, "a dock's rows disagree with its events")
       }
 
-      (error.found(upload.stored.dock), change(edit upload))
+      (error.found(upload.stored.dock), upload.apply(by.station_id, samples))
     },
   )
-
-  (found, before, saved.stored.dock else panic("no change removes a dock"))
-}
-
-// Reads the batch's new samples, and then fills holes with its late ones. That's the same as taking
-// them in the order given, since a new sample changes nothing before the newest so far.
-pub fn save_batch(edit tx: Tx, by: Uploader, dock_id: Int, samples: [Sample]) -> Receipt {
-  ((receipt, outcome), before, dock) =
-    update(edit tx, dock_id, upload => upload.apply(by.station_id, samples))
 
   // The holes are saved first, since a sample can fall in one that its own batch made.
   holes.save(edit tx, by, dock_id, outcome.holes, outcome.openings)
   spans = holes.around(edit tx, by, dock_id, outcome.ignored)
   choice = late.choose(before.contact.last_sample_at, spans, samples)
-  after = if choice.late.is_empty() {
-    dock
-  } else {
-    fill(edit tx, by, dock_id, dock, before.event_count, choice.late)
-  }
+  if choice.late.is_empty() { return Receipt { ..receipt, lost: choice.lost } }
 
+  dock = saved.stored.dock else panic("an upload never removes its dock")
+  event_count = save_late(edit tx, by, dock_id, dock, before.event_count, choice.late)
   Receipt {
     accepted: receipt.accepted + choice.late.size,
     late: choice.late.size,
     ignored: receipt.ignored - choice.late.size,
     lost: choice.lost,
-    new_events: after.event_count - before.event_count,
+    new_events: event_count - before.event_count,
   }
 }
 
 // Each event has a number and running totals, so all from the first that changes are saved again.
-fn fill(
+// Returns the dock's new count of events.
+fn save_late(
   edit tx: Tx,
   by: Uploader,
   dock_id: Int,
   dock: Dock,
   old_count: Int,
   samples: [Sample],
-) -> Dock {
+) -> Int {
   fillings = holes.fillings_for(edit tx, by, dock_id, samples)
   start = fillings[0].hole.starts_at()
   saved = corrections.entries_from(edit tx, by, dock_id, dock.event_count, start)
@@ -335,16 +328,25 @@ fn fill(
   var contact = dock.contact
   outcome = refill.refill(edit contact, fillings, saved.map(entry => entry.event))
   correction = corrections.between(dock.event_count, saved, outcome.events)
+  (entries, rows) = db_group.update(
+    edit tx,
+    db_group.key(["{dock_id}"]),
+    DockRows {},
+    DockRows.tables,
+    DockRows.agree,
+    stored => stored.correct(contact, correction, old_count),
+  )
 
   holes.remove(edit tx, by, dock_id, fillings)
   holes.save(edit tx, by, dock_id, outcome.holes, outcome.openings)
-  corrections.remove_unspared(edit tx, by, dock_id, dock.event_count, correction.spared)
-  (_, _, after) = update(edit tx, dock_id, upload => upload.correct(contact, correction, old_count))
+  corrections.replace_events(edit tx, by, dock_id, dock.event_count, correction.spared, entries)
+
+  after = rows.dock else panic("a correction never removes its dock")
   if after.revision != dock.revision {
     corrections.save_revision(edit tx, by, dock_id, after.revision, correction.spared)
   }
 
-  after
+  after.event_count
 }
 
 pub fn save_rule(edit tx: Tx, _: Operator, dock_id: Int, rule: Rule) {
