@@ -3,8 +3,10 @@
 import sql { Row }
 import server/db { Tx }
 import ./access { Uploader }
+import ./corrections_spec { are_last_entries, spares }
 import ./debounce { Event }
 import ./dock_time { Entry }
+import ./dock_time_spec { sums_up }
 
 // A dock's first `spared` events stay, and `added` takes the place of the rest.
 pub data Correction { spared: Int, last_spared: Entry?, added: List<Event> }
@@ -12,8 +14,22 @@ pub data Correction { spared: Int, last_spared: Entry?, added: List<Event> }
 // `saved` has the last of the dock's entries, and `events` is what their events should be. Both
 // begin with an event that stays, unless they're all that the dock has.
 pub fn between(event_count: Int, saved: [Entry], events: [Event]) -> Correction {
+  claim every before: [Event] {
+    if before.size == event_count and are_last_entries(saved, before) {
+      after = before[..event_count - saved.size] + events
+      spares(before, after, result.spared)
+        and after == before[..result.spared] + result.added
+        and sums_up(result.last_spared, before[..result.spared])
+    }
+  }
+
   var same = 0
-  while same < saved.size and events.get(same) == saved[same].event { same += 1 }
+  while same < saved.size and events.get(same) == saved[same].event {
+    invariant same <= min(saved.size, events.size)
+      and every i in 0..same { events[i] == saved[i].event }
+
+    same += 1
+  }
 
   spared = event_count - saved.size + same
   if same == 0 and spared != 0 { panic("the event before a hole was changed") }

@@ -152,6 +152,28 @@ fn DockRows.correct(
   correction: Correction,
   old_count: Int,
 ) -> Numbered {
+  claim succeeds == (old @dock is not none)
+  claim if succeeds and old @dock is some(dock) {
+    @dock is some(saved)
+      and saved
+        == Dock { ..dock, contact, event_count: saved.event_count, revision: saved.revision }
+      and saved.event_count == correction.spared + correction.added.size
+      and saved.revision == dock.revision + if correction.spared < old_count { 1 } else { 0 }
+      and result.size == correction.added.size
+  }
+
+  // Each event is saved under its number, with the exact totals of the corrected history up to it.
+  claim every spared: History {
+    if succeeds
+        and spared.events.size == correction.spared
+        and sums_up(correction.last_spared, spared.events)
+        and follow_on(spared.events, correction.added) {
+      sums_up(@latest, spared.events + correction.added) and every i in 0..correction.added.size {
+        sums_up(result.get(correction.spared + 1 + i), spared.events + correction.added[..i + 1])
+      }
+    }
+  }
+
   edit dock = @dock else fail error.not_found()
   if correction.spared < old_count { dock.revision += 1 }
   dock.contact = contact
