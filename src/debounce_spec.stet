@@ -1,5 +1,6 @@
 // SPEC.md's rule, written over a dock's whole history and in its own words. debounce.stet is proved
-// to follow it. Nothing here calls that code, so that one slip can't change both.
+// to follow it. Nothing here calls that code, so that one slip can't change both. It takes samples
+// in time order only, and src/late_spec.stet says which of the rest are late.
 import ./debounce { Contact, Event, Hole, Rule, Sample, State }
 
 // `samples` has those that were taken since the rule was last set.
@@ -183,7 +184,7 @@ pub proof fn history_can_begin(contact: Contact, rule: Rule, holes: [Hole]) {
   })
 }
 
-// It makes no difference where a station splits its samples into batches.
+// It makes no difference where a station splits its new samples into batches.
 pub proof fn splitting_is_harmless(before: History, rule: Rule, first: [Sample], second: [Sample]) {
   claim after_batch(after_batch(before, rule, first), rule, second)
     == after_batch(before, rule, first + second)

@@ -2,6 +2,10 @@
 import sorted { SortedMap }
 import sql { Row }
 import ./debounce { GapMs, Sample, is_hole }
+import ./late_spec {
+  Progress, after_all, after_one, are_holes, is_inside, is_proper, is_same_or_apart, is_unseen,
+  span_around, verdict_on,
+}
 
 // The time strictly between two of a dock's samples, or before its first. The allowed interval is
 // the one that judged the sample at its end. A hole that an older build saved has none, and can't
@@ -14,7 +18,7 @@ fn Span.has(self, at: Moment) -> Bool {
 
 const max_age = 7 * 24h
 
-type Verdict = new | late | lost | ignored
+pub type Verdict = new | late | lost | ignored
 
 // What a batch can still add to.
 type Room {
@@ -23,14 +27,80 @@ type Room {
   pause: Span? = none,             // From the last sample that the batch added to the next in time.
 }
 
+spec fn Room.has_hole(self, span: Span) -> Bool { @holes.get(span.ends_at) == span }
+
+// No two of its spans overlap, and the pause is one of the holes exactly if it's a gap.
+spec fn Room.is_tidy(self) -> Bool {
+  @holes.is_valid()
+    and (if @pause is some(pause) {
+      is_proper(pause) and pause.max_gap_ms is not none and @has_hole(pause) == is_unseen(pause)
+    })
+    and every end: Moment {
+      if @holes.get(end) is some(hole) {
+        hole.ends_at == end
+          and is_proper(hole)
+          and is_unseen(hole)
+          and (if @pause is some(pause) { is_same_or_apart(hole, pause) })
+          and every other_end: Moment {
+            if @holes.get(other_end) is some(other) { is_same_or_apart(hole, other) }
+          }
+      }
+    }
+}
+
+// The room has just the spans that the spec can still add a sample to, or calls it lost in.
+spec fn Room.stands_for(self, holes: [Span], progress: Progress) -> Bool {
+  @newest == progress.newest
+    and (@pause is none) == (progress.last_added is none)
+    and (if @pause is some(pause) { pause.starts_at == progress.last_added })
+    and every at: Moment {
+      found = span_around(holes, progress.late, at)
+      (if found is some(span) and is_unseen(span) { @has_hole(span) })
+        and (if found is some(span)
+            and not is_unseen(span)
+            and span.starts_at == progress.last_added {
+              @pause == span
+            })
+        and (if @pause is some(pause) and is_inside(pause, at) { found == pause })
+        and every end: Moment {
+          if @holes.get(end) is some(hole) and is_inside(hole, at) { found == hole }
+        }
+    }
+}
+
 // Holes don't overlap, so only the first that ends after a time can hold it.
 fn Room.hole_around(self, at: Moment) -> Span? {
+  claim if @is_tidy() and result is some(hole) { @has_hole(hole) and is_inside(hole, at) }
+  claim every end: Moment {
+    if @is_tidy() and @holes.get(end) is some(hole) and is_inside(hole, at) { result == hole }
+  }
+
   var later = @holes.iter().greater_than(at)
   hole = (try later.next()).value
   if hole.has(at) { hole } else { none }
 }
 
-fn Room.judge(edit self, at: Moment) -> Verdict {
+fn Room.judge(edit self, sample: Sample) -> Verdict {
+  claim if (old self).is_tidy() { @is_tidy() }
+  claim every holes: [Span] {
+    every before: Progress {
+      if are_holes(holes) and (old self).is_tidy() and (old self).stands_for(holes, before) {
+        result == verdict_on(holes, before, sample.at)
+          and @stands_for(holes, after_one(holes, before, sample))
+      }
+    }
+  } by {
+    prove every other: Moment {
+      if span_around(holes, before.late, sample.at) is some(a)
+          and span_around(holes, before.late, other) is some(b) {
+        is_same_or_apart(a, b)
+      }
+    } by {
+      late_spec.spans_never_overlap(holes, before.late, sample.at, other)
+    }
+  }
+
+  at = sample.at
   if @newest is not some(newest) or at > newest {
     @newest = at
     @pause = none
@@ -58,12 +128,36 @@ pub data Choice { late: List<Sample> = [], lost: Int = 0 }
 // `newest` is the dock's from before the batch. `holes` has each that one of the samples lies in,
 // once the batch's new samples have been read.
 pub fn choose(newest: Moment?, holes: [Span], samples: [Sample]) -> Choice {
+  claim if are_holes(holes) {
+    expected = after_all(holes, newest, samples)
+    result.late == expected.late and result.lost == expected.lost
+  }
+
   var room = Room { newest, holes: SortedMap.new() }
-  for hole in holes { _ = room.holes.put(hole.ends_at, hole) }
+  for done, hole in holes {
+    invariant room.newest == newest and room.pause is none and room.holes.is_valid()
+    invariant if are_holes(holes) {
+      every earlier in holes[..done] { room.has_hole(earlier) }
+    }
+
+    invariant every end: Moment {
+      if room.holes.get(end) is some(found) { found.ends_at == end and holes.has(found) }
+    }
+
+    _ = room.holes.put(hole.ends_at, hole)
+  }
 
   var choice = Choice {}
-  for sample in samples {
-    match room.judge(sample.at) {
+  for done, sample in samples {
+    invariant if are_holes(holes) {
+      progress = after_all(holes, newest, samples[..done])
+      room.is_tidy()
+        and room.stands_for(holes, progress)
+        and choice.late == progress.late
+        and choice.lost == progress.lost
+    }
+
+    match room.judge(sample) {
       :late => choice.late.push(sample)
       :lost => choice.lost += 1
       :new | :ignored => {}
