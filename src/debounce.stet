@@ -51,7 +51,7 @@ pub data Contact is Row {
 
 // The dock's *opening* is the hold that the first sample after a hole begins, until it's over or
 // broken. If the hole is filled, that hold may turn out to have ended at any of its samples.
-fn Contact.is_opening(self) -> Bool {
+pub fn Contact.is_opening(self) -> Bool {
   @state == :unknown
     and @resumed_at is some(start)
     and (@high_since == start or @low_since == start)
@@ -130,7 +130,7 @@ pub fn Contact.read_batch(edit self, rule: Rule, samples: [Sample]) -> Outcome {
   outcome
 }
 
-fn Contact.read_sample(edit self, rule: Rule, sample: Sample) -> List<Event> {
+pub fn Contact.read_sample(edit self, rule: Rule, sample: Sample) -> List<Event> {
   proved require @is_new(sample)
 
   claim every before: History {

@@ -5,7 +5,9 @@
 // opening is over every hold ends just when it did before. So an attach or a detach that the dock
 // already has still marks a hold that ended, and is dropped only if the dock is now in that state
 // already.
-import ./debounce { Contact, Event, Hole, OpeningSample, Outcome, Sample }
+import ./debounce { Contact, Event, Hole, OpeningSample, Outcome, Rule, Sample }
+import ./debounce_spec { is_no_later }
+import ./refill_spec
 
 // A hole, with the late samples that go in it and the rest of its opening. Both are oldest first.
 pub data Filling { hole: Hole, late: List<Sample>, opening: List<Sample> }
@@ -44,11 +46,58 @@ fn Replay.carry_to(self, later: Contact) -> Contact {
   }
 }
 
+// The replay could be that of the hole before `later`. Its holds began no later than the hole
+// ended.
+spec fn Replay.fits(self, later: Contact) -> Bool {
+  end = @hole_ends_at
+  is_no_later(end, later.resumed_at)
+    and is_no_later(later.resumed_at, later.last_sample_at)
+    and (if later.high_since == end {
+      later.resumed_at == end
+        and later.state != :detached
+        and @contact.high_since is some(start)
+        and start <= end
+    })
+    and (if later.low_since == end {
+      later.resumed_at == end
+        and later.state != :attached
+        and @contact.low_since is some(start)
+        and start <= end
+    })
+}
+
+// This is why only the opening is kept. After it, reading a sample again would do just what
+// `carry_to` does, and would end no hold that didn't end the first time.
+pub proof fn opening_is_enough(replay: Replay, later: Contact, rule: Rule, sample: Sample) {
+  require replay.fits(later), not is_no_later(sample.at, later.last_sample_at)
+
+  spec gapped = after_reading(later, rule, sample)
+  spec filled = after_reading(replay.carry_to(later), rule, sample)
+  claim if not (gapped.0.is_opening() and gapped.0.resumed_at == replay.hole_ends_at) {
+    replay.fits(gapped.0)
+      and filled.0 == replay.carry_to(gapped.0)
+      and every event in filled.1 { event.kind == :unknown or gapped.1.has(event) }
+  }
+}
+
+// Only the proof above calls this.
+fn after_reading(take contact: Contact, rule: Rule, sample: Sample) -> (Contact, List<Event>) {
+  proved require not is_no_later(sample.at, contact.last_sample_at)
+
+  events = contact.read_sample(rule, sample)
+  (contact, events)
+}
+
 // Returns the events, holes and openings that replace these ones, and updates the dock's `contact`.
 //
 // `fillings` has each hole that gets late samples and the hole after it, oldest first. `events` are
 // the dock's from the last one before all of those holes, or else from its first.
 pub fn refill(edit contact: Contact, fillings: [Filling], events: [Event]) -> Outcome {
+  claim every i in 1..result.events.size {
+    result.events[i - 1].at <= result.events[i].at
+      and result.events[i - 1].kind != result.events[i].kind
+  }
+
   // If a gap still gives an `unknown`, reading it again finds that.
   starts = Set.of(fillings.filter_map(filling => filling.hole.starts_at()))
   var outcome = Outcome {
