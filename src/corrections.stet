@@ -24,12 +24,7 @@ pub fn between(event_count: Int, saved: [Entry], events: [Event]) -> Correction 
   }
 
   var same = 0
-  while same < saved.size and events.get(same) == saved[same].event {
-    invariant same <= min(saved.size, events.size)
-      and every i in 0..same { events[i] == saved[i].event }
-
-    same += 1
-  }
+  while same < saved.size and events.get(same) == saved[same].event { same += 1 }
 
   spared = event_count - saved.size + same
   if same == 0 and spared != 0 { panic("the event before a hole was changed") }

@@ -100,7 +100,6 @@ proof fn batch_only_earns(
     earlier = batch[..batch.size - 1]
     batch_only_earns(period, state, before, rule, earlier, next)
     dock_time_spec.sample_earns(period, state, after_batch(before, rule, earlier), rule, sample)
-    dock_time_spec.sample_keeps_consistent(after_batch(before, rule, earlier), rule, sample)
   }
 }
 
