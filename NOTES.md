@@ -27,7 +27,7 @@ None.
 - An ignored sample is also `lost` if it's earlier than the dock's first sample, or strictly inside a gap, even one that gave no event, when its turn comes. It changes nothing, and is reported again each time that it's sent.
 - A new sample is judged by the rule that the dock has when it arrives, and a late one by the rule that judged the dock's next sample in time. That also decides whether the pause before it is a gap, so what's left of a partly filled gap is judged by the rule that judged the gap.
 - A dock's `revision` goes up by one with each batch that, taken as a whole, changes its events other than by adding at the end.
-- A new rule applies from the next sample. It keeps the dock's state and past events, and starts any hold again. If it was set during a gap, it applies from the first sample that fills the gap. Sending the rule that a dock already has changes nothing.
+- A new rule applies from the next sample. It keeps the dock's state and past events, and starts any hold again. If it was set during a gap, it also applies to all the late samples that fill the gap. Sending the rule that a dock already has changes nothing.
 - A quiet station gets no event, since it may still send samples that it has kept. Its dock keeps its last state and earns no dock time, and the gap is recorded when the next sample arrives.
 - A dock `is_silent` if it has no samples, or its newest is older than its allowed interval plus 5 minutes, which leaves time for a batch to arrive.
 - A gap adds no `unknown` event if the dock is unknown already.
