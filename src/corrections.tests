@@ -1,5 +1,5 @@
 import tasks
-import server/scenarios { TestClient, kill, set_peer, start }
+import server/scenarios { TestClient, kill, set_peer, start, wait }
 import server/test_db
 import ./main {
   at_seconds, docked_seconds, each_second, events_in, events_of, low, rule_in_seconds, send, set_up,
@@ -195,6 +195,8 @@ test "whatever fails, a late batch is saved whole or not at all, and a resend co
     batch = each_second(3, 9) + at_seconds([13])
     first = simulate(() => upload(station, batch))
 
+    // A write runs on after its client is cut off, and could commit between two of these reads.
+    wait(1m)
     saved = (events_of(olga), revision_of(olga), docked_seconds(olga), row_counts())
     expect saved == ("attach 2", 1, "11", "1 1 1")
       or (saved == ("attach 2, unknown 2, attach 12", 0, "0", "2 2 0")
