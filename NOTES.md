@@ -1,14 +1,14 @@
 # Notes
 
 ## Open questions about the spec
-None.
+1. **Should an operator be able to say that a station's clock has been set back?** The ticket adds the current offset to the times that a station sends. Taken alone, that would count a batch twice if it's resent after a change of offset, so rule 5 wins, and a stamp keeps the offset that it first got. But a clock that's set back repeats its stamps, and those can't be told from a resend. So if someone sets an hour-fast clock right and the offset goes back to 0, the next hour's samples are still moved back an hour, and that hour is unknown. Avoiding that takes a way to tell the server that the old batches won't be resent.
 
 ## Rules that must always hold
 1. A bounce is never an event: a dock attaches or detaches only after the voltage has stayed past the opposite threshold for the whole hold time. When it has, the event isn't missed.
 2. A voltage between the thresholds never attaches or detaches a dock.
 3. Nothing is guessed across a gap: the dock becomes unknown, the hold starts again, and the gap isn't counted as dock time. Only late samples can fill it.
 4. A dock never attaches twice or detaches twice in a row, unless it was unknown in between.
-5. A resent batch changes nothing.
+5. A resent batch changes nothing, even if the station's offset has changed since.
 6. A dock's state, events and revision are saved together or not at all.
 7. A station's key can only upload, and only for that station's own docks.
 8. Dock time that has been counted never changes: late samples only turn unknown time into docked or empty time. A sheet has all of a batch or none of it.
@@ -18,10 +18,16 @@ None.
 12. A removed operator can do nothing more, and at least one operator always remains.
 13. A dock's state, events and dock time are exactly what the samples that it has taken would have given in time order. Its events are in time order, numbered from 1 with none missing.
 14. A dashboard that follows `revision` and `kept` ends up with exactly the dock's events, however its requests and the uploads interleave.
+15. Setting an offset moves no event that a dock already has, and changes no sheet.
+16. An offset affects only its own station's docks.
+17. A station whose offset has always been 0 is answered as if there were no offsets, and about as fast.
 
 ## Other rules
 - A dock that comes out of unknown gets an attach or a detach once the voltage has held, even if it was in the same state before the gap. So that attach means "seen docked", and needn't mean that someone put a scanner in just then.
 - A voltage exactly on a threshold isn't past it.
+- A sample's *stamp* is the time that its station sends, and its time is that plus an offset. Every other rule goes by the time.
+- A dock's *era* is the range of stamps that it has been sent under one offset, including those of ignored samples, but not of refused batches. A stamp in an era gets that era's offset, or the oldest one's if there are several. Any other gets the station's current offset, and widens the latest era, or starts a new one if the offset differs. So a backlog fills a gap inside an era under that era's offset.
+- A dock that had samples before there were offsets has an era with offset 0, from 1970 to its newest sample at the upgrade.
 - A batch is read as if its samples had come one at a time, in the order given. A sample that's older than the newest so far is taken as late if it's at most 7 days older, and lies strictly inside a gap, before the first sample, or between the last sample that its batch added and the dock's next in time. Any other that isn't new is ignored.
 - The last sample that a batch added may be a new one, which has no next sample. An ignored sample doesn't take its place.
 - An ignored sample is also `lost` if it's earlier than the dock's first sample, or strictly inside a gap, even one that gave no event, when its turn comes. It changes nothing, and is reported again each time that it's sent.
