@@ -174,5 +174,12 @@ pub Migrations is db.Schema {
         create unique index revision_by_spared on revision (dock_id, spared)
         """,
     ),
+    db.step(
+      "add_station_offset",
+      """
+        alter table station add column offset_ms bigint not null default 0
+          constraint station_has_valid_offset check (offset_ms between -86400000 and 86400000)
+        """,
+    ),
   ]
 }

@@ -44,6 +44,11 @@ pub fn add_station(by: TestClient, name: Str) -> Int {
   by.post("/stations", json.object().put("name", name).finish()).int_at("id")
 }
 
+pub fn set_offset(by: TestClient, offset_ms: Int, station_id: Int = 1) {
+  reply = by.put("/stations/{station_id}/clock", json.object().put("offset_ms", offset_ms).finish())
+  expect reply.status() == 200 and reply.int_at("offset_ms") == offset_ms
+}
+
 pub const usual_rule: Str = `{"high_mv":3000,"low_mv":1000,"hold_ms":200,"max_gap_ms":500}`
 
 pub fn try_add_dock(by: TestClient, station_id: Int, name: Str, rule: Str = usual_rule) -> Reply {

@@ -10,6 +10,7 @@ import ./access { Operator }
 
 pub fn add_routes(edit router: http.Router<Text>) {
   router.change("POST /stations", add_station)
+  router.change("PUT /stations/:id/clock", set_clock)
   router.with(access.for_viewers, group => group.read("GET /stations", list_stations))
 }
 
@@ -18,8 +19,11 @@ pub type Name = Text where 1 <= it.char_count() <= 100
 // Reads a list's `after` and `limit` from the query string.
 pub type Paging = owned.Wanted<500>
 
+// This is added to the times that a station sends, so it's negative for a fast clock.
+pub type OffsetMs = Int where -86_400_000 <= it <= 86_400_000
+
 data NewStation is Json { name: Name }
-pub data Station is Json, Row { id: Int, name: Text }
+pub data Station is Json, Row { id: Int, name: Text, offset_ms: OffsetMs }
 
 fn add_station(operator: Operator, edit tx: Tx, new: NewStation) -> Created<Station> {
   Created(
@@ -29,6 +33,15 @@ fn add_station(operator: Operator, edit tx: Tx, new: NewStation) -> Created<Stat
       """)
       else fail error.conflict("Another station has that name.", code: "name_taken")
   )
+}
+
+data ClockSetting is Json { offset_ms: OffsetMs }
+
+fn set_clock(operator: Operator, edit tx: Tx, id: Int, setting: ClockSetting) -> Station {
+  error.found(tx.execute_one<Station>("""
+    update {access.stations_for(operator)} set offset_ms = {setting.offset_ms}
+    where id = {id} returning *
+    """))
 }
 
 fn list_stations(viewer: SignedIn<Text>, paging: Paging) -> Page<Station> {
