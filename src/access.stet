@@ -64,6 +64,13 @@ Holes is tables.Shared { name = "hole" }
 pub type Openings {}
 Openings is tables.Shared { name = "opening" }
 
+pub type Eras {}
+
+Eras is tables.Shared {
+  name = "era"
+  fixed = ["offset_ms"]
+}
+
 pub type Removals {}
 Removals is tables.Shared { name = "removal" }
 
@@ -76,6 +83,15 @@ pub fn events_for(_: Uploader) -> sql.Writable<Events, sql.Everyone> { Events.ro
 pub fn revisions_for(_: Uploader) -> sql.Writable<Revisions, sql.Everyone> { Revisions.rows() }
 pub fn holes_for(_: Uploader) -> sql.Writable<Holes, sql.Everyone> { Holes.rows() }
 pub fn openings_for(_: Uploader) -> sql.Writable<Openings, sql.Everyone> { Openings.rows() }
+pub fn eras_for(_: Uploader) -> sql.Writable<Eras, sql.Everyone> { Eras.rows() }
+
+pub fn own_station(by: Uploader) -> sql.Rows<Stations> {
+  Stations.rows().where("id = {by.station_id}").read_only()
+}
+
+pub fn own_docks(by: Uploader) -> sql.Rows<Docks> {
+  Docks.rows().where("station_id = {by.station_id}").read_only()
+}
 
 pub fn visible_stations(_: SignedIn<Text>) -> sql.Rows<Stations> { Stations.rows().read_only() }
 pub fn visible_docks(_: SignedIn<Text>) -> sql.Rows<Docks> { Docks.rows().read_only() }

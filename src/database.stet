@@ -181,5 +181,22 @@ pub Migrations is db.Schema {
           constraint station_has_valid_offset check (offset_ms between -86400000 and 86400000)
         """,
     ),
+    // A dock that already has samples may have been sent any stamp up to its newest. An older build
+    // would neither add the offset nor save its stamps.
+    db.step(
+      "create_era",
+      """
+        create table era (
+          dock_id bigint not null references dock,
+          number bigint not null,
+          offset_ms bigint not null,
+          first_stamp timestamptz not null,
+          last_stamp timestamptz not null,
+          primary key (dock_id, number));
+        create index era_by_last_stamp on era (dock_id, last_stamp);
+        insert into era
+          select id, 1, 0, 'epoch', last_sample_at from dock where last_sample_at is not null
+        """,
+    ).block_rollback(),
   ]
 }

@@ -5,6 +5,7 @@ import server/db { Tx }
 import server/http { SignedIn }
 import server/verbs { Verbs }
 import ./access
+import ./clocks
 import ./debounce { Sample }
 import ./ledger { Receipt }
 
@@ -36,6 +37,13 @@ fn check_times(samples: [Sample], now: Moment) {
 
 fn receive_batch(caller: SignedIn<Text>, edit tx: Tx, id: Int, batch: Batch) -> Receipt {
   station = access.uploader(edit tx, caller)
-  check_times(batch.samples, Clock.now())
-  ledger.save_batch(edit tx, station, id, batch.samples)
+  loaded = clocks.load(edit tx, station, id, batch.samples)
+  var clock = copy loaded
+  samples = clock.correct(batch.samples)
+  check_times(samples, Clock.now())
+
+  // This refuses another station's dock, so it comes before anything else is saved.
+  receipt = ledger.save_batch(edit tx, station, id, samples)
+  clocks.save(edit tx, station, id, loaded, clock)
+  receipt
 }
