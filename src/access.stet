@@ -64,12 +64,11 @@ Holes is tables.Shared { name = "hole" }
 pub type Openings {}
 Openings is tables.Shared { name = "opening" }
 
-pub type Eras {}
+pub type LatestEras {}
+LatestEras is tables.Shared { name = "latest_era" }
 
-Eras is tables.Shared {
-  name = "era"
-  fixed = ["offset_ms"]
-}
+pub type PastEras {}
+PastEras is tables.Shared { name = "past_era" }
 
 pub type Removals {}
 Removals is tables.Shared { name = "removal" }
@@ -83,7 +82,8 @@ pub fn events_for(_: Uploader) -> sql.Writable<Events, sql.Everyone> { Events.ro
 pub fn revisions_for(_: Uploader) -> sql.Writable<Revisions, sql.Everyone> { Revisions.rows() }
 pub fn holes_for(_: Uploader) -> sql.Writable<Holes, sql.Everyone> { Holes.rows() }
 pub fn openings_for(_: Uploader) -> sql.Writable<Openings, sql.Everyone> { Openings.rows() }
-pub fn eras_for(_: Uploader) -> sql.Writable<Eras, sql.Everyone> { Eras.rows() }
+pub fn latest_eras_for(_: Uploader) -> sql.Writable<LatestEras, sql.Everyone> { LatestEras.rows() }
+pub fn past_eras_for(_: Uploader) -> sql.Writable<PastEras, sql.Everyone> { PastEras.rows() }
 
 pub fn own_station(by: Uploader) -> sql.Rows<Stations> {
   Stations.rows().where("id = {by.station_id}").read_only()

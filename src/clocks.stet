@@ -44,33 +44,59 @@ pub fn DockClock.correct(edit self, samples: [Sample]) -> List<Sample> {
 // Loads the eras that the samples may lie in, and the latest. Another station's dock has none.
 // Uploads for one dock take turns from here on, so each sees the eras that the last one left.
 pub fn load(edit tx: Tx, by: Uploader, dock_id: Int, samples: [Sample]) -> DockClock {
-  // The key is negative so as not to be the dashboard's.
-  dock = access.own_docks(by)
-  tx.execute("select pg_advisory_xact_lock(-id) from {dock} where id = {dock_id}")
+  found = lock_latest(edit tx, by, dock_id) else wait_for_first(edit tx, by, dock_id)
+  Current { station_offset_ms, latest } = found else {
+    offset_ms = row.required(tx.one<OffsetMs>("select offset_ms from {access.own_station(by)}"))
+    return DockClock { offset_ms, eras: [] }
+  }
+
+  if latest.number == 1 {
+    return DockClock { offset_ms: station_offset_ms, eras: [latest] }
+  }
 
   stamps = samples.map(sample => sample.at)
-  offset_ms = row.required(tx.one<OffsetMs>("select offset_ms from {access.own_station(by)}"))
-  eras = tx.all<Era>("""
-    select found.* from {dock}, lateral (
-      (select * from {access.eras_for(by)}
-        where era.dock_id = dock.id
-          and era.last_stamp >= {stamps.min()} and era.first_stamp <= {stamps.max()})
-      union
-      (select * from {access.eras_for(by)} where era.dock_id = dock.id order by number desc limit 1)
-      ) found
-    where dock.id = {dock_id} order by found.number
+  past = tx.all<Era>("""
+    select * from {access.past_eras_for(by)}
+    where dock_id = {dock_id} and last_stamp >= {stamps.min()} and first_stamp <= {stamps.max()}
+    order by number
     """)
 
-  DockClock { offset_ms, eras }
+  DockClock { offset_ms: station_offset_ms, eras: past + [latest] }
 }
 
+data Current is Row { station_offset_ms: OffsetMs, latest: Era }
+
+// Every upload pays for this. The update changes nothing, but locks the row and reads it in one
+// round trip, where `select … for update` takes two.
+fn lock_latest(edit tx: Tx, by: Uploader, dock_id: Int) -> Current? {
+  tx.execute_one<Current>("""
+    update {access.latest_eras_for(by)} set number = number
+    where dock_id = (select dock.id from {access.own_docks(by)} where dock.id = {dock_id})
+    returning (select station.offset_ms from {access.own_station(by)}) as station_offset_ms, *
+    """)
+}
+
+// A dock with no era has no row to lock, and another upload may be adding it. The advisory lock's
+// key is negative so as not to be the dashboard's.
+fn wait_for_first(edit tx: Tx, by: Uploader, dock_id: Int) -> Current? {
+  tx.execute("select pg_advisory_xact_lock(-id) from {access.own_docks(by)} where id = {dock_id}")
+  lock_latest(edit tx, by, dock_id)
+}
+
+data EraRow is Row { dock_id: Int, era: Era }
+
 pub fn save(edit tx: Tx, by: Uploader, dock_id: Int, loaded: DockClock, clock: DockClock) {
-  era = clock.eras.last() else return
-  if loaded.eras.last() == era { return }
+  latest = clock.eras.last() else return
+  if loaded.eras.last() is some(era) {
+    if era == latest { return }
+    if era.number != latest.number { tx.insert(access.past_eras_for(by), EraRow { dock_id, era }) }
+  }
+
   tx.execute("""
-    insert into {access.eras_for(by)} (dock_id, number, offset_ms, first_stamp, last_stamp)
-    values ({dock_id}, {era.number}, {era.offset_ms}, {era.first_stamp}, {era.last_stamp})
-    on conflict (dock_id, number) do update
-      set first_stamp = excluded.first_stamp, last_stamp = excluded.last_stamp
+    insert into {access.latest_eras_for(by)} (dock_id, number, offset_ms, first_stamp, last_stamp)
+    values
+      ({dock_id}, {latest.number}, {latest.offset_ms}, {latest.first_stamp}, {latest.last_stamp})
+    on conflict (dock_id) do update set number = excluded.number, offset_ms = excluded.offset_ms,
+      first_stamp = excluded.first_stamp, last_stamp = excluded.last_stamp
     """)
 }

@@ -186,15 +186,20 @@ pub Migrations is db.Schema {
     db.step(
       "create_era",
       """
-        create table era (
+        create table latest_era (
+          dock_id bigint primary key references dock,
+          number bigint not null,
+          offset_ms bigint not null,
+          first_stamp timestamptz not null,
+          last_stamp timestamptz not null);
+        create table past_era (
           dock_id bigint not null references dock,
           number bigint not null,
           offset_ms bigint not null,
           first_stamp timestamptz not null,
           last_stamp timestamptz not null,
-          primary key (dock_id, number));
-        create index era_by_last_stamp on era (dock_id, last_stamp);
-        insert into era
+          primary key (dock_id, last_stamp, number));
+        insert into latest_era
           select id, 1, 0, 'epoch', last_sample_at from dock where last_sample_at is not null
         """,
     ).block_rollback(),

@@ -71,14 +71,18 @@ test "a sheet that's downloaded during an upload has all of the batch or none of
     batch = [(-400, low), (-200, low), (100, low), (5000, high), (5200, high), (5400, high)]
 
     // A download starts in every half of a round trip to the database, so the upload commits
-    // between each two statements of some download.
+    // between each two statements of some download. The upload waits, or it could be over
+    // before any download has opened its connection.
     set_peer("sql", :slow(10ms))
     (sheets, reply) = tasks.all(
-      () => tasks.map_index(60, i => {
+      () => tasks.map_index(120, i => {
         _ = tasks.sleep(5ms * i)
         sheet_rows(olga, "2027-03")[0]
       }),
-      () => upload(station, batch),
+      () => {
+        _ = tasks.sleep(150ms)
+        upload(station, batch)
+      },
     )
 
     expect reply.status() == 200

@@ -149,7 +149,7 @@ test "a new rule that races an upload comes before it or after it, and neither i
   with_server(() => {
     (olga, station) = set_up()
     slower = usual_rule.replace("200", "300")
-    docks = List.filled_by(30, i => try_add_dock(olga, 1, "{i}").int_at("id"))
+    docks = List.filled_by(40, i => try_add_dock(olga, 1, "{i}").int_at("id"))
 
     // Each dock's two requests are half a round trip to the database further apart than the last's.
     set_peer("sql", :slow(10ms))
