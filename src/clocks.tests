@@ -1,4 +1,7 @@
-import server/scenarios { Reply, TestClient, kill, start }
+import tasks
+import server/scenarios { Reply, TestClient, kill, set_peer, start, wait }
+import server/test_db
+import ./database
 import ./main {
   add_station, docked_seconds, each_second, events_in, events_of, high, issue_key, operator,
   rule_in_seconds, send, set_offset, set_up, sheet_rows, try_add_dock, upload, with_server,
@@ -132,5 +135,154 @@ test "a resent batch changes nothing, however the offset has changed since" {
       expect all_shown(olga) == before
       _ = send(station, each_second(10 * n, 10 * n + 9))
     }
+  })
+}
+
+test "a batch that was wholly ignored is still ignored once the offset is raised" {
+  with_server(() => {
+    (olga, station) = set_up(rule_in_seconds)
+    _ = send(station, each_second(0, 9))
+    set_offset(olga, -10_000)
+    expect send(station, each_second(10, 19)) == (0, 0, 10, 0, 0)
+    set_offset(olga, 0)
+    expect send(station, each_second(10, 19)) == (0, 0, 10, 0, 0)
+  })
+}
+
+test "a resend isn't refused for being in the future, and only its new part gets the new offset" {
+  with_server(() => {
+    (olga, station) = set_up(rule_in_seconds)
+    live = [(scene_start_ms, high)]
+    _ = send(station, live)
+    set_offset(olga, 10 * minute_ms)
+    expect send(station, live) == (0, 0, 1, 0, 0)
+
+    set_offset(olga, 2000)
+    expect send(station, live + [(scene_start_ms + 1000, high)]) == (1, 0, 1, 0, 1)
+    expect olga.get("/docks/1").text_at("last_sample_at") == "2027-03-01T09:00:03.000Z"
+  })
+}
+
+test "once a fast clock is set right, only the stamps that it repeats are ignored" {
+  with_server(() => {
+    (olga, station) = set_up(rule_in_seconds)
+    set_offset(olga, -60_000)
+    _ = send(station, each_second(60, 69))
+    set_offset(olga, 0)
+    expect send(station, each_second(10, 59)) == (50, 0, 0, 0, 0)
+    expect send(station, each_second(60, 79)) == (10, 0, 10, 0, 2)
+    expect events_of(olga) == "attach 2, unknown 59, attach 72"
+  })
+}
+
+test "another station's upload neither sees a dock's eras nor adds to them" {
+  with_server(() => {
+    (olga, station) = set_up(rule_in_seconds)
+    other = second_station(olga)
+    an_hour_ahead = [(scene_start_ms + 60 * minute_ms, high)]
+    set_offset(olga, -60 * minute_ms)
+    _ = send(station, an_hour_ahead)
+    before = saved_eras()
+
+    dock_id = each(1, 99, Int.min_value())
+    expect upload(other, an_hour_ahead, dock_id).text_at("code") == "bad_clock"
+    set_offset(olga, -90 * minute_ms, station_id: 2)
+    expect upload(other, an_hour_ahead + each_second(0, 9), dock_id).status() == 404
+    expect saved_eras() == before
+  })
+}
+
+// Each era's number, offset and length.
+fn saved_eras() -> List<Text> {
+  rows = test_db.rows("""
+    select number || ' ' || offset_ms || ' ' || (last_stamp - first_stamp)
+    from (select * from past_era union all select * from latest_era) era order by number
+    """)
+
+  rows.map(row => row[0] else "null")
+}
+
+test "a dock saves one era for each offset that it's sent samples under" {
+  with_server(() => {
+    (olga, station) = set_up(rule_in_seconds)
+    for n in 0..6 {
+      set_offset(olga, 5)
+      expect send(station, []) == (0, 0, 0, 0, 0)
+      set_offset(olga, n / 3 * 1000)
+      _ = send(station, each_second(10 * n, 10 * n + 9))
+    }
+
+    expect saved_eras() == ["1 0 00:00:29", "2 1000 00:00:29"]
+  })
+}
+
+test "a batch from before there were offsets can be resent after one is set" {
+  steps = database.Migrations.steps[..19]
+  inserts: [Sql] = [
+    "insert into station (name) values ('Bay 1')",
+    """
+      insert into dock (station_id, name, high_mv, low_mv, hold_ms, max_gap_ms, last_sample_at)
+      values (1, 'A', 3000, 1000, 2000, 5000, '2026-12-01T00:00:09Z'), (1, 'B', 3000, 1000, 2000, 5000, null)
+      """,
+  ]
+
+  settings: [Str] = ["ADMIN_NAME=olga", "ADMIN_PASSWORD=the first password"]
+  test_db.run(main.main, steps, settings: settings, inserts: inserts, () => {
+    olga = operator()
+    expect olga.get("/stations").int_at("items.0.offset_ms") == 0
+    station = issue_key(olga, 1)
+    set_offset(olga, 60_000)
+    expect send(station, each_second(0, 19)) == (10, 0, 10, 0, 1) and events_of(olga) == "attach 72"
+    expect send(station, each_second(0, 9), dock_id: 2) == (10, 0, 0, 0, 1)
+    expect events_in(olga.get("/docks/2/events")) == "attach 62"
+  })
+}
+
+test "copies of a batch that race a new offset count once, under one offset or the other" {
+  with_server(() => {
+    (olga, station) = set_up(rule_in_seconds)
+    is_first_batch = each(true, false)
+    set_peer("sql", :slow(10ms))
+    var outcomes = List.filled_by(12, i => {
+      id = try_add_dock(olga, 1, "{i}", rule_in_seconds).int_at("id")
+      set_offset(olga, 0)
+      if not is_first_batch { _ = send(station, each_second(-1, -1), id) }
+
+      // The later copies start while the first is still being saved.
+      (receipts, _) = tasks.all(
+        () => tasks.map_index(4, n => {
+          _ = tasks.sleep(100ms + 20ms * n)
+          send(station, each_second(0, 9), id)
+        }),
+        () => {
+          _ = tasks.sleep(20ms * i)
+          set_offset(olga, 60_000)
+        },
+      )
+
+      expect receipts.map(receipt => receipt.0).sorted() == [0, 0, 0, 10]
+      olga.get("/docks/{id}").text_at("last_sample_at")
+    })
+
+    outcomes.sort()
+    outcomes.dedup()
+    expect outcomes == ["2026-12-01T00:00:09.000Z", "2026-12-01T00:01:09.000Z"]
+  })
+}
+
+test "whatever fails, a batch is saved with its era or not at all" {
+  set_time_limit(5m)
+  with_server(() => {
+    (olga, station) = set_up(rule_in_seconds)
+    _ = send(station, each_second(0, 9))
+    set_offset(olga, 1000)
+    first = simulate(() => upload(station, each_second(10, 19)))
+
+    // A write runs on after its client is cut off.
+    wait(1m)
+    set_offset(olga, 2000)
+    resent = (send(station, each_second(0, 19)), docked_seconds(olga))
+    expect resent == ((0, 0, 20, 0, 0), "18")
+      or (resent == ((10, 0, 10, 0, 0), "19") and first.end is not :status(200))
   })
 }
