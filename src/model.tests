@@ -4,7 +4,7 @@
 import json
 import server/scenarios { TestClient, kill, start }
 import ./main {
-  add_station, issue_key, set_up, sheet_rows, start_of_march, try_add_dock, with_server,
+  add_station, issue_key, set_offset, set_up, sheet_rows, start_of_march, try_add_dock, with_server,
 }
 
 with scenarios
@@ -46,6 +46,17 @@ fn Pause.micros(self, rule: Rule) -> Int {
   }
 }
 
+// Some of these fit inside a hold or an allowed pause, and some don't.
+table Offset | ms: Int {
+  far_back   | -86_400_000
+  back       | -700
+  just_back  | -100
+  zero       | 0
+  just_ahead | 100
+  ahead      | 700
+  far_ahead  | 3_600_000
+}
+
 // ## The model of one dock
 
 // `rule_number` counts the changes of rule before this reading, and `state` is the dock's after it.
@@ -64,6 +75,25 @@ data Model {
   readings: List<Reading> = [],  // In time order.
   events: List<(Text, Int)> = [],
   spared: List<Int> = [],  // By each revision.
+  offset: Offset = :zero,
+  stamps: List<(Int, Offset)> = [],  // Each that got the current offset, in order of arrival.
+  times: Map<Int, Int> = Map(),      // By stamp.
+}
+
+fn Model.offset_for(edit self, stamp: Int) -> Offset {
+  for era in @stamps.chunks_by(sent => sent.1) {
+    if era.any(sent => sent.0 <= stamp) and era.any(sent => sent.0 >= stamp) { return era[0].1 }
+  }
+
+  @stamps.push((stamp, @offset))
+  @offset
+}
+
+// A stamp must never be given two times, or a resend could count again.
+fn Model.time_for(edit self, stamp: Int) -> Int {
+  at = stamp + @offset_for(stamp).ms * 1000
+  expect @times.get_or_insert(stamp, at) == at
+  at
 }
 
 fn Model.state(self) -> Text { @readings.last()?.state else "unknown" }
@@ -151,10 +181,10 @@ fn Model.micros_in(self, state: Str, from: Int, to: Int) -> Int {
 // ## The comparison
 
 // These are in the sheet's order. The first two share a station.
-table DockName | id: Int | row_start: Str {
-  a            | 1       | "1 | Bay 1 | A"
-  b            | 2       | "2 | Bay 1 | B"
-  c            | 3       | "3 | Bay 2 | A"
+table DockName | id: Int | station_id: Int | row_start: Str {
+  a            | 1       | 1               | "1 | Bay 1 | A"
+  b            | 2       | 1               | "2 | Bay 1 | B"
+  c            | 3       | 2               | "3 | Bay 2 | A"
 }
 
 type Repeats = Int where 1 <= it <= 3
@@ -170,6 +200,7 @@ type Action =
   | send_held_back(Order)
   | resend_all
   | set_rule(Rule)
+  | set_offset(Offset)
   | poll
   | restart
 
@@ -226,7 +257,8 @@ fn Dock.poll(edit self, viewer: TestClient) -> Bool {
 fn Dock.send(edit self, batch: [(Int, Int)]) {
   before = @model
   var fates = List<Fate>(), last_added: Int? = none
-  for (at, mv) in batch {
+  corrected = batch.map(((stamp, mv)) => (@model.time_for(stamp), mv))
+  for (at, mv) in corrected {
     fate = @model.receive(at, mv, last_added)
     if fate is :new | :late { last_added = at }
     fates.push(fate)
@@ -252,7 +284,7 @@ fn Dock.send(edit self, batch: [(Int, Int)]) {
     }
   }
 
-  for (at, mv) in batch { expect @model.receive(at, mv, none) is :lost | :ignored }
+  for (at, mv) in corrected { expect @model.receive(at, mv, none) is :lost | :ignored }
 }
 
 fn Dock.send_from(edit self, first: Int) {
@@ -281,6 +313,7 @@ fn Dock.act(edit self, operator: TestClient, action: Action) {
       expect operator.put("/docks/{@name.id}/rule", rule.as_json()).status() == 200
       @model.set_rule(rule)
     }
+    :set_offset(offset) => set_offset(operator, offset.ms, @name.station_id)
     :poll => _ = @poll(operator)
     :restart => {
       kill()
@@ -325,7 +358,14 @@ fn compare(a: [Action], b: [Action], c: [Action]) {
 
     for turn in 0..=max(a.size, max(b.size, c.size)) {
       for i, actions in [a, b, c] {
-        if turn <= actions.size { docks[i].act(olga, actions.get(turn) else :send) }
+        if turn > actions.size { continue }
+        action = actions.get(turn) else :send
+        docks[i].act(olga, action)
+        :set_offset(offset) = action else continue
+        station_id = docks[i].name.station_id
+        for edit dock in docks {
+          if dock.name.station_id == station_id { dock.model.offset = offset }
+        }
       }
     }
 
@@ -424,5 +464,30 @@ test "the server agrees with the model as gaps are filled in any order" {
     backlog + in_time + backlog + in_time + backlog + in_time + catch_up + in_time,
     in_time + backlog + change + in_time + backlog + in_time + in_time + catch_up,
     in_time + backlog + in_time + change + backlog + in_time + change + catch_up + in_time,
+  )
+}
+
+// Generated actions seldom change an offset twice with a backlog on each side. Dock b only has its
+// station's changes, and dock c's clock is set back across its eras, which then overlap.
+test "the server agrees with the model across changes of offset" {
+  set_time_limit(5m)
+  (first, second) = (each(Offset.all), each(Offset.back, :zero, :just_ahead))
+  in_time: List<Action> = [:take_samples(:short, :highest, 3), :send]
+  backlog: List<Action> = [:take_samples(:longest, :lowest, 2), :hold_back]
+  era = backlog + in_time + backlog + in_time
+  fill: List<Action> = [:resend_all, :send_held_back(:all_backward), :resend_all]
+  step_back: List<Action> = [:set_clock_back(:longest, 3), :set_clock_back(:longest, 3)]
+
+  compare(
+    era + [Action.set_offset(first)] + era + [Action.set_offset(second)] + in_time + fill,
+    in_time + era + era + fill + in_time,
+    era
+      + [Action.set_offset(second)]
+      + step_back
+      + step_back
+      + era
+      + era
+      + [Action.set_offset(first)]
+      + fill,
   )
 }
