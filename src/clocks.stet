@@ -4,6 +4,7 @@ import sql { Row }
 import server/db { Tx }
 import server/row
 import ./access { Uploader }
+import ./clocks_spec { fixed_offset, keeps_offsets, offset_of }
 import ./debounce { Sample }
 import ./stations { OffsetMs }
 
@@ -17,6 +18,11 @@ pub data DockClock { offset_ms: OffsetMs, eras: List<Era> }
 
 // Eras overlap if the station's clock has gone back. The oldest that has a stamp then decides.
 fn DockClock.offset_for(edit self, stamp: Moment) -> OffsetMs {
+  claim result == offset_of(old self, stamp) and fixed_offset(@eras, stamp) == result
+  claim keeps_offsets(old @eras, @eras)
+  claim every other: Moment { offset_of(self, other) == offset_of(old self, other) }
+  claim if fixed_offset(old @eras, stamp) is not none { self == old self }
+
   if @eras.first_where(era => era.has(stamp)) is some(era) { return era.offset_ms }
 
   if @eras.last()?.offset_ms == @offset_ms {
@@ -32,6 +38,26 @@ fn DockClock.offset_for(edit self, stamp: Moment) -> OffsetMs {
 }
 
 pub fn DockClock.correct(edit self, samples: [Sample]) -> List<Sample> {
+  // A sample's time depends on its stamp alone, and not on the rest of its batch.
+  claim result.size == samples.size and every i, sample in samples {
+    result[i].mv == sample.mv
+      and result[i].at == sample.at + Duration.from_ms(offset_of(old self, sample.at))
+  }
+
+  claim every stamp: Moment { offset_of(self, stamp) == offset_of(old self, stamp) }
+
+  // From now on each of the stamps has that offset, as earlier ones have theirs.
+  claim every sample in samples { fixed_offset(@eras, sample.at) is not none }
+  claim keeps_offsets(old @eras, @eras)
+  claim if every sample in samples { fixed_offset(old @eras, sample.at) is not none } {
+    self == old self
+  }
+
+  // A station whose offset has always been 0 keeps its own times.
+  claim if old @offset_ms == 0 and (old @eras).all(era => era.offset_ms == 0) {
+    result == samples and @eras.all(era => era.offset_ms == 0)
+  }
+
   var corrected = List<Sample>()
   for sample in samples {
     offset = Duration.from_ms(@offset_for(sample.at))

@@ -13,6 +13,7 @@ import server/session_sql
 import ./access { Operator }
 import ./accounts
 import ./api_keys
+import ./clocks
 import ./database
 import ./docks
 import ./events
@@ -25,6 +26,11 @@ import ./uploads
 // No route saves a batch unless its times have passed the check, against the server's own clock.
 claim before ledger.save_batch(_, _, _, samples) {
   any Clock.now() returned now { uploads.check_times(samples, now) returned _ }
+}
+
+// Those are the corrected times.
+claim before ledger.save_batch(_, _, _, samples) {
+  any clocks.DockClock.correct(_, _) returned corrected { corrected == samples }
 }
 
 fn add_routes(edit router: http.Router<Text>) {
