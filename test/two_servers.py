@@ -190,6 +190,45 @@ def check_racing_resends(operator):
         assert seconds_of(operator, dock, "2024-02") == ("2000", "997")
 
 
+def check_drifting_clock(operator):
+    """Raises an offset on one copy before each batch on the other, and then resends them all at once."""
+    dock, key = add_dock(operator, "drifting", hold_ms=0, max_gap_ms=60_000)
+    station = json_of("GET", f"/docks/{dock}", operator)["station_id"]
+    path, changes = f"/docks/{dock}/samples", 500
+    step = MAX_SAMPLES // changes
+
+    def set_offset(offset_ms, copy):
+        json_of("PUT", f"/stations/{station}/clock", operator, {"offset_ms": offset_ms}, copy=copy)
+
+    for n in range(changes):
+        set_offset(1000 * n, copy=n % 2)
+        batch = batch_of(range(n * step, (n + 1) * step), lambda _: HIGH)
+        assert json_of("POST", path, key, batch, copy=1 - n % 2)["accepted"] == step
+
+    began = time.monotonic()
+    receipt = json_of("POST", path, key, batch_of(range(MAX_SAMPLES), lambda _: HIGH))
+    print(f"the largest resend across {changes} offsets took {time.monotonic() - began:.2f} s")
+    assert receipt == {"accepted": 0, "late": 0, "ignored": MAX_SAMPLES, "lost": 0, "new_events": 0}
+    assert seconds_of(operator, dock, "2024-02") == (str(MAX_SAMPLES - 1 + changes - 1), "0")
+
+
+def check_racing_offsets(operator):
+    """Has three senders race through the same batches, while the offset keeps going up."""
+    dock, key = add_dock(operator, "racing offsets", hold_ms=0, max_gap_ms=1000)
+    station = json_of("GET", f"/docks/{dock}", operator)["station_id"]
+
+    def send_all(copy):
+        batches = [batch_of(range(10 * n, 10 * n + 10), lambda _: HIGH) for n in range(100)]
+        return sum(json_of("POST", f"/docks/{dock}/samples", key, b, copy=copy)["accepted"] for b in batches)
+
+    with ThreadPoolExecutor(3) as pool:
+        senders, n = [pool.submit(send_all, copy) for copy in (0, 1, 0)], 0
+        while not all(sender.done() for sender in senders):
+            n += 1
+            json_of("PUT", f"/stations/{station}/clock", operator, {"offset_ms": 1000 * n}, copy=n % 2)
+    assert sum(sender.result() for sender in senders) == 1000
+
+
 def start_copy(copy, admin_name):
     """Starts a copy of the server, in place of any that has its port."""
     if copy in servers:
@@ -233,6 +272,8 @@ try:
     check_racing_resends(token)
     check_racing_backlogs(token)
     check_following(token)
+    check_drifting_clock(token)
+    check_racing_offsets(token)
 
     survivor = "olga"
     for newcomer in ("pia", "rut", "sam"):
