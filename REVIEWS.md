@@ -20,3 +20,25 @@ Each of these was tried. The program does what README.md or NOTES.md says, and S
 6. **Should a station have a quota?** With `hold_ms: 0` and a `max_gap_ms` shorter than its sampling interval, one key saved a million events (280 MB) in 37 s, and events can't be deleted. Sixty such batches at once kept the dashboard waiting for 7 s.
 7. **Will other programs write to the database?** An event that one inserted was listed, and put 100 made-up hours on the sheet, with no warning until the dock's next event failed with 500. Moving `last_sample_at` a day on added a day, and nothing noticed. Giving them read-only access rules both out.
 8. **Are months in UTC right for the warehouse?** Elsewhere, some hours of a month's first or last day go on the neighboring sheet.
+
+## 2027-01-07: second independent review, after late samples and offsets
+Tried on the built server and Postgres 15:
+- A separately written model that keeps every sample, over 900 docks and 34,000 batches on two servers, with changing offsets and rules, shuffled and resent batches, and dashboards that had fallen behind. Every receipt, event and revision agreed, as did both months' sheets.
+- Two senders and a dashboard racing on each of 12 docks, while offsets changed, one server was killed and the database's connections were cut.
+- Odd offsets, ids and months; stamps from the year -5000 to 9999 under the largest offsets; the edges of 1970 and of 7 days; and the clock route as a stranger, a station, a dashboard and a removed operator.
+- A week's backlog in either order (4 s, or 9 s with a day's hold), 3,000 changes of offset, and a correction before a million events (20 s, and it was saved). During a long correction: a live batch, a new offset, a new rule and revoking the key.
+
+### Bugs
+None found.
+
+### For the owner to decide
+Each of these was tried, and follows the rules in NOTES.md. The most harmful is first. Times and rules are as in the ticket's cases, and a receipt is (accepted, late, ignored, lost, new_events).
+1. **Should an operator be able to say that a clock has gone back?** This is the open question in NOTES.md, and it costs more than an unknown hour.
+   - *It can make up events.* With offset -3600000, send 3600 to 4199 and 4800 to 7200 at 5000 mV. Set the clock right and the offset to 0, as README.md advises, and send 3601 to 7299 at 0 mV. That gets (699, 600, 3000, 0, 2). The dock now has a detach at 602 and ten empty minutes, in a gap from an hour before the scanner was taken out. Nothing can undo that.
+   - *An offset can't correct a clock that jumps back.* Send 0 to 7199, let the clock drop an hour, and set 3600000 at once. The next hour's samples, stamped 3600 to 7199, get (0, 0, 3600, 0, 0), just like a harmless resend. A larger jump loses more.
+2. **Should a late batch that fits inside an allowed pause be reported?** With `max_gap_ms` 120000, send 0 to 59, 120 to 179, and then 60 to 119 with the scanner out for 40 seconds. The last gets (0, 0, 60, 0, 0), the removal is never shown, and the sheet counts it as docked. So batches are safe in any order only if each is longer than the allowed interval.
+3. **Should lowering an offset let live samples fill an old gap?** The ticket says so. Send 0 to 59 and 120 to 239 at 5000 mV, set -180000, and send 240 to 299 at 0 mV. They're taken as late, so the dock gets a detach at 62 and an attach at 122, and shows `attached` while it's empty. A mistyped offset does the same, for good.
+4. **Should samples that an offset costs be reported, or be recoverable?** Each of these gets 200 with `lost: 0`:
+   - Send 0 to 1199, set -600000 by mistake for 600000, and send 1200 to 1499. All 300 are ignored, and still are when they're resent with the sign put right.
+   - Send 600 to 1199, set 600000, and send the backlog 0 to 599. It lands on the samples that the dock has, and all 600 are ignored.
+   - An hour-fast station that retries its refused batches gets them in 55 minutes later, with the wrong times. Setting -3600000 then costs the next 55 minutes of samples.
