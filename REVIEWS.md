@@ -42,3 +42,21 @@ Each of these was tried, and follows the rules in NOTES.md. The most harmful is 
    - Send 0 to 1199, set -600000 by mistake for 600000, and send 1200 to 1499. All 300 are ignored, and still are when they're resent with the sign put right.
    - Send 600 to 1199, set 600000, and send the backlog 0 to 599. It lands on the samples that the dock has, and all 600 are ignored.
    - An hour-fast station that retries its refused batches gets them in 55 minutes later, with the wrong times. Setting -3600000 then costs the next 55 minutes of samples.
+
+## 2027-01-07: third independent review, of upgrades, accounts and load
+Tried on the built server and Postgres 15, where the last review didn't look:
+- Upgrades from four older builds (04afa52, fa39ba9, 2771a34 and 3eaacbd), directly and in turn, with three new copies starting at once. A separately written model agreed on every receipt, event, revision and sheet, over 728 docks and 43,000 batches. Sessions and keys went on working, and no old build would start again.
+- Removing operators whose names are addresses or aren't ASCII, and one with 40 writes under way. Revoking a key during 24 late uploads. Keys for 1,100 stations, and replacing one 1,050 times.
+- Odd bodies, headers and queries; the largest rules with late samples; and dock names that look like formulas or rows.
+- 1,000 docks with two million events, then a dump and a restore. Speed against the build before offsets: a batch of 10 takes 4.7 ms where it took 3.6, and one of 10,000 takes the same.
+- Backlogs that close thousands of gaps, with and without another program reading the database.
+
+### Bugs
+1. **A backlog that closes thousands of gaps takes half a minute, and can fail with 503.** README.md gives about 2 s for a correction of 50,000 events, and a failure only well past 300,000. The ticket for late batches says that the largest one succeeds on a dock with 50,000 later events. So each batch below should get 200 within a few seconds. Times are in seconds, samples are 5000 mV, and each dock is in a new database.
+   - *One batch.* With `hold_ms` 0 and `max_gap_ms` 1000, send the even seconds from 0 to 20000, which gives 20,001 events. Then send the 10,000 odd seconds in one batch. It should get (10000, 10000, 0, 0, -20000). Over seven tries, four of them with 50,000 more events after it, it got that four times, in 27 to 31 s. The other three got 503 after 31 s, and saved nothing. The same batch at 0 mV, which leaves the count of events as it is, takes 1 s. Closing 1,000, 2,500 and 5,000 gaps takes 0.5, 1.7 and 6 s.
+   - *A day's backlog, while another program reads.* With the ticket's rule, send 8i, 8i+1 and 8i+2 for each i from 0 to 10000. In psql, run `begin isolation level repeatable read read only; select count(*) from dock;` and leave it open, as a backup or a long report would. README.md allows that. Then send all the missing seconds, oldest first, in batches of 10,000. They took 2, 5 and 15 s, and the fourth got 503 after 31 s, as did its resend. It was taken once the reader had gone. With no reader, each takes 1 to 3 s.
+
+   The dock's live uploads wait meanwhile: one took 22 s. No answer was wrong, and nothing is lost if the station keeps resending. It takes a very patchy link to leave this many gaps.
+
+### For the owner to decide
+Nothing new. The last review's four questions are still open.
