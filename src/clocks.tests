@@ -3,7 +3,7 @@ import server/scenarios { Reply, TestClient, kill, set_peer, start, wait }
 import server/test_db
 import ./database
 import ./main {
-  add_station, docked_seconds, each_second, events_in, events_of, high, issue_key, operator,
+  add_station, docked_seconds, each_second, events_in, events_of, high, issue_key, low, operator,
   rule_in_seconds, send, set_offset, set_up, sheet_rows, try_add_dock, upload, with_server,
 }
 
@@ -118,6 +118,70 @@ test "a late batch is corrected by its era's offset, whatever has been set since
     expect send(station, each_second(60, 119)) == (60, 60, 0, 0, -2)
     expect events_of(olga) == "attach 32" and docked_seconds(olga) == "177"
     expect olga.get("/docks/1").int_at("revision") == 1
+  })
+}
+
+test "setting a fast clock right leaves an old gap unknown" {
+  with_server(() => {
+    (olga, station) = set_up(rule_in_seconds)
+    set_offset(olga, -60 * minute_ms)
+    _ = send(station, each_second(3600, 4199))
+    _ = send(station, each_second(4800, 7200))
+    set_offset(olga, 0)
+    expect send(station, each_second(3601, 7299, low)) == (99, 0, 3600, 600, 2)
+    expect events_of(olga) == "attach 2, unknown 599, attach 1202, unknown 3600, detach 7203"
+    expect sheet_rows(olga, "2026-12")[0].starts_with("1 | Bay 1 | A | 2995 | 96 | ")
+    expect olga.get("/docks/1").int_at("revision") == 0
+    expect send(station, each_second(3601, 7299, low)) == (0, 0, 3699, 600, 0)
+  })
+}
+
+test "lowering the offset doesn't put live samples in an old gap" {
+  with_server(() => {
+    (olga, station) = set_up(rule_in_seconds)
+    _ = send(station, each_second(0, 59))
+    _ = send(station, each_second(120, 239))
+    set_offset(olga, -3 * minute_ms)
+    expect send(station, each_second(240, 299, low)) == (0, 0, 60, 60, 0)
+    expect send(station, each_second(300, 429, low)) == (10, 0, 120, 0, 1)
+    expect events_of(olga) == "attach 2, unknown 59, attach 122, detach 242"
+    expect sheet_rows(olga, "2026-12")[0].starts_with("1 | Bay 1 | A | 177 | 7 | ")
+  })
+}
+
+test "a change of offset closes the gaps before the newest sample, and not the one after it" {
+  with_server(() => {
+    (olga, station) = set_up(rule_in_seconds)
+    _ = send(station, each_second(0, 59))
+    _ = send(station, each_second(120, 179))
+    set_offset(olga, 1000)
+    expect send(station, each_second(240, 299)) == (60, 0, 0, 0, 2)
+    expect send(station, each_second(60, 119)) == (0, 0, 60, 60, 0)
+    expect send(station, each_second(180, 239)) == (60, 60, 0, 0, -2)
+    expect events_of(olga) == "attach 2, unknown 59, attach 122" and docked_seconds(olga) == "235"
+  })
+}
+
+test "only a change of its own station's offset closes a dock's past, and nothing reopens it" {
+  with_server(() => {
+    (olga, station) = set_up(rule_in_seconds)
+    _ = try_add_dock(olga, 1, "B", rule_in_seconds)
+    set_offset(olga, 30_000)
+    for dock_id in [1, 2] {
+      _ = send(station, each_second(0, 59), dock_id)
+      _ = send(station, each_second(120, 179), dock_id)
+    }
+
+    set_offset(olga, 30_000)
+    set_offset(olga, 1000, add_station(olga, "Bay 2"))
+    expect send(station, each_second(60, 119)) == (60, 60, 0, 0, -2)
+
+    set_offset(olga, 31_000)
+    set_offset(olga, 30_000)
+    kill()
+    start([])
+    expect send(station, each_second(60, 119), dock_id: 2) == (0, 0, 60, 60, 0)
+    expect sheet_rows(olga, "2026-12")[1].starts_with("2 | Bay 1 | B | 114 | ")
   })
 }
 
