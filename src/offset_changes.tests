@@ -1,0 +1,86 @@
+// What must never go wrong as offsets change. These tests have no model, and don't know which
+// offset a stamp should get. They only look at what a station and a dashboard are told.
+import json
+import tasks
+import server/scenarios { TestClient, set_peer }
+import ./debounce { Event }
+import ./main {
+  at_seconds, each_second, events_in, high, low, rule_in_seconds, send, set_offset, set_up,
+  try_add_dock, with_server,
+}
+
+with scenarios
+
+// The ranges are small, so that batches often meet each other's samples and gaps.
+type Second = Int where 0 <= it <= 60
+type Length = Int where 1 <= it <= 6
+type OffsetSeconds = Int where -30 <= it <= 30
+
+// The station sends a run of samples, after any change of offset.
+data Step { offset: OffsetSeconds?, first: Second, length: Length, is_docked: Bool }
+type Steps = List<Step> where it.size <= 16
+
+fn Step.seconds(self) -> List<Int> { List.filled_by(@length, i => @first + i) }
+
+fn events_shown(viewer: TestClient) -> List<Event> {
+  json.decode<List<Event>>(viewer.get("/docks/1/events").json_at("items"))
+}
+
+// The events that decide the dock time up to a sample. An `unknown` at that sample is about the gap
+// after it.
+fn events_up_to(viewer: TestClient, time: Moment) -> List<Event> {
+  events_shown(viewer).filter(event => (event.at, event.kind == :unknown) <= (time, false))
+}
+
+test "once an offset changes, a dock's events and dock time up to then are final" (steps: Steps) {
+  set_time_limit(5m)
+  with_server(() => {
+    (olga, station) = set_up(rule_in_seconds)
+    var current = 0, at_changes = List<(Moment, List<Event>)>()
+    for step in steps {
+      if step.offset is some(offset) {
+        set_offset(olga, offset * 1000)
+        newest = json.decode<Moment?>(olga.get("/docks/1").json_at("last_sample_at"))
+        if offset != current and newest is some(time) {
+          at_changes.push((time, events_shown(olga)))
+        }
+
+        current = offset
+      }
+
+      _ = send(station, at_seconds(step.seconds(), if step.is_docked { high } else { low }))
+      for (time, events) in at_changes { expect events_up_to(olga, time) == events }
+    }
+  })
+}
+
+test "a backlog that races a change of offset is saved before that's answered, or is lost" {
+  with_server(() => {
+    (olga, station) = set_up(rule_in_seconds)
+    set_peer("sql", :slow(10ms))
+
+    // Each dock's two requests are a round trip to the database further apart than the last's.
+    var outcomes = List.filled_by(24, i => {
+      id = try_add_dock(olga, 1, "{i}", rule_in_seconds).int_at("id")
+      _ = send(station, each_second(0, 9) + each_second(20, 29), id)
+      (receipt, at_change) = tasks.all(
+        () => {
+          _ = tasks.sleep(80ms)
+          send(station, each_second(10, 19, low), id)
+        },
+        () => {
+          _ = tasks.sleep(10ms * i)
+          set_offset(olga, (i + 1) % 2 * 1000)
+          olga.get("/docks/{id}/events")
+        },
+      )
+
+      expect events_in(olga.get("/docks/{id}/events")) == events_in(at_change)
+      receipt
+    })
+
+    outcomes.sort()
+    outcomes.dedup()
+    expect outcomes == [(0, 0, 10, 10, 0), (10, 10, 0, 0, 0)]
+  })
+}
