@@ -18,7 +18,7 @@
 12. A removed operator can do nothing more, and at least one operator always remains.
 13. A dock's state, events and dock time are exactly what the samples that it has taken would have given in time order. Its events are in time order, numbered from 1 with none missing.
 14. A dashboard that follows `revision` and `kept` ends up with exactly the dock's events, however its requests and the uploads interleave.
-15. Setting an offset moves no event that a dock already has, and changes no sheet.
+15. Setting an offset changes no sheet. Once an offset changes, the events that a dock had then never change, nor does its dock time up to its newest sample then.
 16. An offset affects only its own station's docks.
 17. A station whose offset has always been 0 is answered as if there were no offsets, and about as fast.
 
@@ -26,9 +26,10 @@
 - A dock that comes out of unknown gets an attach or a detach once the voltage has held, even if it was in the same state before the gap. So that attach means "seen docked", and needn't mean that someone put a scanner in just then.
 - A voltage exactly on a threshold isn't past it.
 - A sample's *stamp* is the time that its station sends, and its time is that plus an offset. Every other rule goes by the time.
-- A dock's *era* is the range of stamps that it has been sent under one offset, including those of ignored samples, but not of refused batches. A stamp in an era gets that era's offset, or the oldest one's if there are several. Any other gets the station's current offset, and widens the latest era, or starts a new one if the offset differs. So a backlog fills a gap inside an era under that era's offset.
+- A dock's *era* is the range of stamps that it has been sent under one offset, including those of ignored samples, but not of refused batches. A stamp in an era gets that era's offset, or the oldest one's if there are several. Any other gets the station's current offset, and widens the latest era, or starts a new one if the offset differs.
+- A change of offset waits for the station's uploads that are under way, and its later ones wait for the change. So a batch is wholly before it or wholly after it.
 - A dock that had samples before there were offsets has an era with offset 0, from 1970 to its newest sample at the upgrade.
-- A batch is read as if its samples had come one at a time, in the order given. A sample that's older than the newest so far is taken as late if it's at most 7 days older, and lies strictly inside a gap, before the first sample, or between the last sample that its batch added and the dock's next in time. Any other that isn't new is ignored.
+- A batch is read as if its samples had come one at a time, in the order given. A sample that's older than the newest so far is taken as late if it's at most 7 days older, is after the dock's newest at the last change of offset, and lies strictly inside a gap, before the first sample, or between the last sample that its batch added and the dock's next in time. Any other that isn't new is ignored.
 - The last sample that a batch added may be a new one, which has no next sample. An ignored sample doesn't take its place.
 - An ignored sample is also `lost` if it's earlier than the dock's first sample, or strictly inside a gap, even one that gave no event, when its turn comes. It changes nothing, and is reported again each time that it's sent.
 - A new sample is judged by the rule that the dock has when it arrives, and a late one by the rule that judged the dock's next sample in time. That also decides whether the pause before it is a gap, so what's left of a partly filled gap is judged by the rule that judged the gap.

@@ -77,6 +77,7 @@ pub fn stations_for(_: Operator) -> sql.Writable<Stations, sql.Everyone> { Stati
 pub fn docks_for(_: Operator) -> sql.Writable<Docks, sql.Everyone> { Docks.rows() }
 pub fn operators_for(_: Operator) -> sql.Rows<members_sql.MemberName> { members_sql.member_names() }
 pub fn removals_for(_: Operator) -> sql.Writable<Removals, sql.Everyone> { Removals.rows() }
+pub fn eras_to_close(_: Operator) -> sql.Writable<LatestEras, sql.Everyone> { LatestEras.rows() }
 
 pub fn events_for(_: Uploader) -> sql.Writable<Events, sql.Everyone> { Events.rows() }
 pub fn revisions_for(_: Uploader) -> sql.Writable<Revisions, sql.Everyone> { Revisions.rows() }

@@ -3,7 +3,7 @@
 import sql { Row }
 import server/db { Tx }
 import server/row
-import ./access { Uploader }
+import ./access { Operator, Uploader }
 import ./clocks_spec { fixed_offset, keeps_offsets, offset_of }
 import ./debounce { Sample }
 import ./stations { OffsetMs }
@@ -13,8 +13,11 @@ pub data Era is Row { number: Int, offset_ms: OffsetMs, first_stamp: Moment, las
 
 fn Era.has(self, stamp: Moment) -> Bool { @first_stamp <= stamp <= @last_stamp }
 
-// `offset_ms` is the station's current one. The eras are oldest first, and only the last can grow.
-pub data DockClock { offset_ms: OffsetMs, eras: List<Era> }
+pub data DockClock {
+  offset_ms: OffsetMs,    // The station's current one.
+  closed_until: Moment?,  // The dock's newest sample when that last changed.
+  eras: List<Era>,        // Oldest first. Only the last can grow.
+}
 
 // Eras overlap if the station's clock has gone back. The oldest that has a stamp then decides.
 fn DockClock.offset_for(edit self, stamp: Moment) -> OffsetMs {
@@ -67,17 +70,35 @@ pub fn DockClock.correct(edit self, samples: [Sample]) -> List<Sample> {
   corrected
 }
 
+// Uploads share an advisory lock on their station, and a change of offset takes it alone. So an
+// upload is wholly before the change or wholly after it. With a lock on the station's row, a stream
+// of uploads could keep the change waiting for ever. The number is arbitrary.
+const station_locks = 1
+
+// Stamps can't show when a clock was set, so once its offset changes, a station's docks take no
+// sample at or before their newest.
+pub fn close_past(edit tx: Tx, by: Operator, station_id: Int) {
+  docks = access.docks_for(by)
+  tx.execute("select pg_advisory_xact_lock({station_locks}::int, {station_id}::int)")
+  tx.execute("""
+    update {access.eras_to_close(by)}
+    set closed_until = (select dock.last_sample_at from {docks} where dock.id = latest_era.dock_id)
+    where dock_id in (select dock.id from {docks} where dock.station_id = {station_id})
+    """)
+}
+
 // Loads the eras that the samples may lie in, and the latest. Another station's dock has none.
 // Uploads for one dock take turns from here on, so each sees the eras that the last one left.
 pub fn load(edit tx: Tx, by: Uploader, dock_id: Int, samples: [Sample]) -> DockClock {
+  tx.execute("select pg_advisory_xact_lock_shared({station_locks}::int, {by.station_id}::int)")
   found = lock_latest(edit tx, by, dock_id) else wait_for_first(edit tx, by, dock_id)
-  Current { station_offset_ms, latest } = found else {
+  Current { station_offset_ms, closed_until, latest } = found else {
     offset_ms = row.required(tx.one<OffsetMs>("select offset_ms from {access.own_station(by)}"))
-    return DockClock { offset_ms, eras: [] }
+    return DockClock { offset_ms, closed_until: none, eras: [] }
   }
 
   if latest.number == 1 {
-    return DockClock { offset_ms: station_offset_ms, eras: [latest] }
+    return DockClock { offset_ms: station_offset_ms, closed_until, eras: [latest] }
   }
 
   stamps = samples.map(sample => sample.at)
@@ -87,10 +108,10 @@ pub fn load(edit tx: Tx, by: Uploader, dock_id: Int, samples: [Sample]) -> DockC
     order by number
     """)
 
-  DockClock { offset_ms: station_offset_ms, eras: past + [latest] }
+  DockClock { offset_ms: station_offset_ms, closed_until, eras: past + [latest] }
 }
 
-data Current is Row { station_offset_ms: OffsetMs, latest: Era }
+data Current is Row { station_offset_ms: OffsetMs, closed_until: Moment?, latest: Era }
 
 // Every upload pays for this. The update changes nothing, but locks the row and reads it in one
 // round trip, where `select … for update` takes two.

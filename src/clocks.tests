@@ -108,16 +108,22 @@ test "lowering the offset costs the samples that are then no newer" {
   })
 }
 
-test "a late batch is corrected by its era's offset, whatever has been set since" {
+test "a late batch is corrected too, and is lost if the offset has changed since its gap" {
   with_server(() => {
     (olga, station) = set_up(rule_in_seconds)
     set_offset(olga, 30_000)
     _ = send(station, each_second(0, 59))
     _ = send(station, each_second(120, 179))
-    set_offset(olga, each(30_000, 0, 600_000))
-    expect send(station, each_second(60, 119)) == (60, 60, 0, 0, -2)
-    expect events_of(olga) == "attach 32" and docked_seconds(olga) == "177"
-    expect olga.get("/docks/1").int_at("revision") == 1
+    offset_ms = each(30_000, 0, 600_000)
+    set_offset(olga, offset_ms)
+    before = all_shown(olga)
+    receipt = send(station, each_second(60, 119))
+    if offset_ms == 30_000 {
+      expect receipt == (60, 60, 0, 0, -2) and olga.get("/docks/1").int_at("revision") == 1
+      expect events_of(olga) == "attach 32" and docked_seconds(olga) == "177"
+    } else {
+      expect receipt == (0, 0, 60, 60, 0) and all_shown(olga) == before
+    }
   })
 }
 
@@ -189,11 +195,13 @@ test "a resent batch changes nothing, however the offset has changed since" {
   with_server(() => {
     (olga, station) = set_up(rule_in_seconds)
     offsets = [0, 60_000, 0, -3000, -86_400_000, 86_400_000, 3000]
+    lost = [0, 0, 10, 10, 10, 0]  // Three of the batches land in holes that are closed.
     for n, offset_ms in offsets {
       set_offset(olga, offset_ms)
       before = all_shown(olga)
       for earlier in 0..n {
-        expect send(station, each_second(10 * earlier, 10 * earlier + 9)) == (0, 0, 10, 0, 0)
+        resent = send(station, each_second(10 * earlier, 10 * earlier + 9))
+        expect resent == (0, 0, 10, lost[earlier], 0)
       }
 
       expect all_shown(olga) == before
@@ -260,7 +268,10 @@ test "another station's upload neither sees a dock's eras nor adds to them" {
 fn saved_eras() -> List<Text> {
   rows = test_db.rows("""
     select number || ' ' || offset_ms || ' ' || (last_stamp - first_stamp)
-    from (select * from past_era union all select * from latest_era) era order by number
+    from (
+      select number, offset_ms, first_stamp, last_stamp from past_era
+      union all select number, offset_ms, first_stamp, last_stamp from latest_era) era
+    order by number
     """)
 
   rows.map(row => row[0] else "null")

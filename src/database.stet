@@ -203,5 +203,8 @@ pub Migrations is db.Schema {
           select id, 1, 0, 'epoch', last_sample_at from dock where last_sample_at is not null
         """,
     ).block_rollback(),
+    // Earlier changes of offset close nothing. An older build would fill the gaps that are closed.
+    db.step("add_closed_until", "alter table latest_era add column closed_until timestamptz")
+      .block_rollback(),
   ]
 }

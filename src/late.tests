@@ -9,9 +9,10 @@ fn hole(start: Int?, end: Int, max_gap_ms: GapMs? = 5000) -> Span {
 }
 
 // Returns the times that are late, and how many are lost. All are in seconds.
-fn chosen(newest: Int, holes: [Span], times: [Int]) -> (List<Int>, Int) {
+fn chosen(newest: Int, holes: [Span], times: [Int], closed_until: Int? = none) -> (List<Int>, Int) {
   samples = times.map(seconds => Sample { at: Moment.from_seconds(seconds), mv: 0 })
-  choice = choose(Moment.from_seconds(newest), holes, samples)
+  closed = closed_until.map(seconds => Moment.from_seconds(seconds))
+  choice = choose(Moment.from_seconds(newest), closed, holes, samples)
   (choice.late.map(sample => sample.at.seconds()), choice.lost)
 }
 
@@ -45,6 +46,11 @@ test "a sample is lost if it's over 7 days older than the newest so far" {
 
 test "a sample is lost if it's in a gap at its turn, even one that the batch then closes" {
   expect chosen(week + 100, [hole(98, 200)], [99, 100, 99]) == ([100], 1)
+}
+
+test "a sample is lost if it's in a hole in the closed past" {
+  holes = [hole(none, 10), hole(20, 30), hole(40, 50)]
+  expect chosen(50, holes, [5, 15, 29, 40, 41], closed_until: 40) == ([41], 2)
 }
 
 test "a hole from an older build isn't filled" {

@@ -59,7 +59,13 @@ pub proof fn spans_never_overlap(holes: [Span], late: [Sample], first: Moment, s
   }
 }
 
-pub spec data Progress { newest: Moment?, last_added: Moment?, late: List<Sample>, lost: Int }
+pub spec data Progress {
+  newest: Moment?,
+  closed_until: Moment?,
+  last_added: Moment?,
+  late: List<Sample>,
+  lost: Int,
+}
 
 pub spec fn verdict_on(holes: [Span], before: Progress, at: Moment) -> Verdict {
   newest = before.newest else return :new
@@ -67,8 +73,9 @@ pub spec fn verdict_on(holes: [Span], before: Progress, at: Moment) -> Verdict {
 
   span = span_around(holes, before.late, at) else return :ignored
   is_recent = newest.micros() - at.micros() <= 7 * 86_400 * 1_000_000
+  is_open = not is_no_later(at, before.closed_until)
   has_room = is_unseen(span) or span.starts_at == before.last_added
-  if is_recent and has_room and span.max_gap_ms is not none { return :late }
+  if is_recent and is_open and has_room and span.max_gap_ms is not none { return :late }
   if is_unseen(span) { :lost } else { :ignored }
 }
 
@@ -81,17 +88,28 @@ pub spec fn after_one(holes: [Span], before: Progress, sample: Sample) -> Progre
   }
 }
 
-pub spec fn after_all(holes: [Span], newest: Moment?, batch: [Sample]) -> Progress {
-  sample = batch.last() else return Progress { newest, last_added: none, late: [], lost: 0 }
-  after_one(holes, after_all(holes, newest, batch[..batch.size - 1]), sample)
+pub spec fn after_all(
+  holes: [Span],
+  newest: Moment?,
+  closed_until: Moment?,
+  batch: [Sample],
+) -> Progress {
+  sample = batch.last()
+    else return Progress { newest, closed_until, last_added: none, late: [], lost: 0 }
+  after_one(holes, after_all(holes, newest, closed_until, batch[..batch.size - 1]), sample)
 }
 
 // ## What must never go wrong
 
 // A late sample is one of the batch's, and lies in a hole that can be filled. So it never falls in
 // time that was counted, or on a sample that the dock had, and no time is taken twice.
-pub proof fn late_samples_are_unseen(holes: [Span], newest: Moment?, batch: [Sample]) {
-  spec late = after_all(holes, newest, batch).late
+pub proof fn late_samples_are_unseen(
+  holes: [Span],
+  newest: Moment?,
+  closed_until: Moment?,
+  batch: [Sample],
+) {
+  spec late = after_all(holes, newest, closed_until, batch).late
   claim every sample in late {
     batch.has(sample)
       and any hole in holes { is_inside(hole, sample.at) and hole.max_gap_ms is not none }
@@ -102,21 +120,44 @@ pub proof fn late_samples_are_unseen(holes: [Span], newest: Moment?, batch: [Sam
   }
 
   if batch.size > 0 {
-    late_samples_are_unseen(holes, newest, batch[..batch.size - 1])
+    late_samples_are_unseen(holes, newest, closed_until, batch[..batch.size - 1])
+  }
+}
+
+// No batch puts a late sample in the past that a change of offset has closed.
+pub proof fn closed_past_takes_nothing(
+  holes: [Span],
+  newest: Moment?,
+  closed_until: Moment,
+  batch: [Sample],
+) {
+  spec after = after_all(holes, newest, closed_until, batch)
+  claim after.closed_until == closed_until
+  claim every sample in after.late { sample.at > closed_until }
+
+  if batch.size > 0 {
+    closed_past_takes_nothing(holes, newest, closed_until, batch[..batch.size - 1])
   }
 }
 
 // If the batch is sent again, none of its samples is taken, however much of a gap is left.
-pub proof fn resend_takes_nothing(holes: [Span], newest: Moment?, batch: [Sample]) {
+pub proof fn resend_takes_nothing(
+  holes: [Span],
+  newest: Moment?,
+  closed_until: Moment?,
+  batch: [Sample],
+) {
   // A new sample is never in a hole, by holes_spec.sample_settles.
   require every i in 0..batch.size {
-    if verdict_on(holes, after_all(holes, newest, batch[..i]), batch[i].at) == :new {
+    if verdict_on(holes, after_all(holes, newest, closed_until, batch[..i]), batch[i].at) == :new {
       span_around(holes, [], batch[i].at) is none
     }
   }
 
-  spec again = Progress { ..after_all(holes, newest, batch), last_added: none }
+  spec again = Progress { ..after_all(holes, newest, closed_until, batch), last_added: none }
   claim every sample in batch { verdict_on(holes, again, sample.at) is :lost | :ignored }
 
-  if batch.size > 0 { resend_takes_nothing(holes, newest, batch[..batch.size - 1]) }
+  if batch.size > 0 {
+    resend_takes_nothing(holes, newest, closed_until, batch[..batch.size - 1])
+  }
 }

@@ -295,7 +295,13 @@ fn event_table(edit events: Numbered, edit tables: db_group.Tables) {
 // Reads the batch's new samples, and then fills holes with its late ones. That's the same as taking
 // them in the order given, since a new sample changes nothing before the newest so far. Uploads for
 // one dock take turns, under its group's lock.
-pub fn save_batch(edit tx: Tx, by: Uploader, dock_id: Int, samples: [Sample]) -> Receipt {
+pub fn save_batch(
+  edit tx: Tx,
+  by: Uploader,
+  dock_id: Int,
+  samples: [Sample],
+  closed_until: Moment?,
+) -> Receipt {
   // No event has this number yet, so the second group starts empty.
   batch = db_group.next_id(edit tx, "event (batch)")
   (dock_key, batch_key) = (db_group.key(["{dock_id}"]), db_group.key(["{dock_id}", "{batch}"]))
@@ -319,7 +325,7 @@ pub fn save_batch(edit tx: Tx, by: Uploader, dock_id: Int, samples: [Sample]) ->
   // The holes are saved first, since a sample can fall in one that its own batch made.
   holes.save(edit tx, by, dock_id, outcome.holes, outcome.openings)
   spans = holes.around(edit tx, by, dock_id, outcome.ignored)
-  choice = late.choose(before.contact.last_sample_at, spans, samples)
+  choice = late.choose(before.contact.last_sample_at, closed_until, spans, samples)
   if choice.late.is_empty() { return Receipt { ..receipt, lost: choice.lost } }
 
   dock = saved.stored.dock else panic("an upload never removes its dock")

@@ -24,13 +24,20 @@ import ./stations
 import ./uploads
 
 // No route saves a batch unless its times have passed the check, against the server's own clock.
-claim before ledger.save_batch(_, _, _, samples) {
+claim before ledger.save_batch(_, _, _, samples, _) {
   any Clock.now() returned now { uploads.check_times(samples, now) returned _ }
 }
 
 // Those are the corrected times.
-claim before ledger.save_batch(_, _, _, samples) {
+claim before ledger.save_batch(_, _, _, samples, _) {
   any clocks.DockClock.correct(_, _) returned corrected { corrected == samples }
+}
+
+// Nor does one leave out how much of the dock's past is closed.
+claim before ledger.save_batch(_, _, dock_id, _, closed_until) {
+  any clocks.load(_, _, id, _) returned clock {
+    id == dock_id and clock.closed_until == closed_until
+  }
 }
 
 fn add_routes(edit router: http.Router<Text>) {

@@ -76,6 +76,7 @@ data Model {
   events: List<(Text, Int)> = [],
   spared: List<Int> = [],  // By each revision.
   offset: Offset = :zero,
+  closed_until: Int? = none,
   stamps: List<(Int, Offset)> = [],  // Each that got the current offset, in order of arrival.
   times: Map<Int, Int> = Map(),      // By stamp.
 }
@@ -101,6 +102,11 @@ fn Model.state(self) -> Text { @readings.last()?.state else "unknown" }
 fn Model.set_rule(edit self, rule: Rule) {
   if rule != @rule { @rule_number += 1 }
   @rule = rule
+}
+
+fn Model.set_offset(edit self, offset: Offset) {
+  if offset != @offset { @closed_until = @readings.last()?.at }
+  @offset = offset
 }
 
 fn has_held(readings: [Reading], is_past: fn(Int) -> Bool) -> Bool {
@@ -156,7 +162,8 @@ fn Model.receive(edit self, at: Int, mv: Int, last_added: Int?) -> Fate {
   if next.at == at { return :ignored }
   is_unseen = i == 0 or next.follows_gap
   is_recent = @readings[@readings.size - 1].at - at <= week
-  if not (is_recent and (is_unseen or @readings[i - 1].at == last_added)) {
+  is_open = @closed_until is not some(end) or at > end
+  if not (is_recent and is_open and (is_unseen or @readings[i - 1].at == last_added)) {
     return if is_unseen { :lost } else { :ignored }
   }
 
@@ -364,7 +371,7 @@ fn compare(a: [Action], b: [Action], c: [Action]) {
         :set_offset(offset) = action else continue
         station_id = docks[i].name.station_id
         for edit dock in docks {
-          if dock.name.station_id == station_id { dock.model.offset = offset }
+          if dock.name.station_id == station_id { dock.model.set_offset(offset) }
         }
       }
     }

@@ -7,6 +7,7 @@ import server/http { Created, SignedIn }
 import server/owned
 import server/verbs { Verbs }
 import ./access { Operator }
+import ./clocks
 
 pub fn add_routes(edit router: http.Router<Text>) {
   router.change("POST /stations", add_station)
@@ -38,10 +39,13 @@ fn add_station(operator: Operator, edit tx: Tx, new: NewStation) -> Created<Stat
 data ClockSetting is Json { offset_ms: OffsetMs }
 
 fn set_clock(operator: Operator, edit tx: Tx, id: Int, setting: ClockSetting) -> Station {
-  error.found(tx.execute_one<Station>("""
-    update {access.stations_for(operator)} set offset_ms = {setting.offset_ms}
-    where id = {id} returning *
-    """))
+  stations = access.stations_for(operator)
+  station = error.found(tx.find_for_update<Station>(stations, id))
+  if setting.offset_ms == station.offset_ms { return station }
+
+  clocks.close_past(edit tx, operator, id)
+  tx.execute("update {stations} set offset_ms = {setting.offset_ms} where id = {id}")
+  Station { ..station, offset_ms: setting.offset_ms }
 }
 
 fn list_stations(viewer: SignedIn<Text>, paging: Paging) -> Page<Station> {

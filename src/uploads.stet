@@ -43,7 +43,7 @@ fn receive_batch(caller: SignedIn<Text>, edit tx: Tx, id: Int, batch: Batch) -> 
   check_times(samples, Clock.now())
 
   // This refuses another station's dock, so it comes before anything else is saved.
-  receipt = ledger.save_batch(edit tx, station, id, samples)
+  receipt = ledger.save_batch(edit tx, station, id, samples, loaded.closed_until)
   clocks.save(edit tx, station, id, loaded, clock)
   receipt
 }
