@@ -191,6 +191,36 @@ test "only a change of its own station's offset closes a dock's past, and nothin
   })
 }
 
+test "a backlog between two offsets takes that of the stamps after it" {
+  with_server(() => {
+    (olga, station) = set_up(rule_in_seconds)
+    for n in 0..3 {
+      set_offset(olga, n * minute_ms)
+      _ = send(station, each_second(20 * n, 20 * n + 9))
+    }
+
+    expect send(station, each_second(10, 19, low)) == (0, 0, 10, 10, 0)
+    expect send(station, each_second(30, 39)) == (10, 10, 0, 0, 0)
+    expect events_of(olga) == "attach 2, unknown 9, attach 82, unknown 89, attach 152"
+    expect docked_seconds(olga) == "31" and olga.get("/docks/1").int_at("revision") == 1
+  })
+}
+
+test "a backlog from before the first stamp is lost after a change, unless the dock is newer" {
+  with_server(() => {
+    (olga, station) = set_up(rule_in_seconds)
+    _ = send(station, each_second(600, 1199))
+    set_offset(olga, 10 * minute_ms)
+    expect send(station, each_second(0, 599)) == (0, 0, 600, 600, 0)
+    expect events_of(olga) == "attach 602"
+
+    _ = try_add_dock(olga, 1, "B", rule_in_seconds)
+    _ = send(station, each_second(60, 119), dock_id: 2)
+    expect send(station, each_second(0, 59), dock_id: 2) == (60, 60, 0, 0, 0)
+    expect events_in(olga.get("/docks/2/events")) == "attach 602"
+  })
+}
+
 test "a resent batch changes nothing, however the offset has changed since" {
   with_server(() => {
     (olga, station) = set_up(rule_in_seconds)
