@@ -18,7 +18,7 @@ type OffsetSeconds = Int where -30 <= it <= 30
 
 // The station sends a run of samples, after any change of offset.
 data Step { offset: OffsetSeconds?, first: Second, length: Length, is_docked: Bool }
-type Steps = List<Step> where it.size <= 16
+type Steps = [Step; 16]
 
 fn Step.seconds(self) -> List<Int> { List.filled_by(@length, i => @first + i) }
 
@@ -51,6 +51,27 @@ test "once an offset changes, a dock's events and dock time up to then are final
       _ = send(station, at_seconds(step.seconds(), if step.is_docked { high } else { low }))
       for (time, events) in at_changes { expect events_up_to(olga, time) == events }
     }
+  })
+}
+
+// Each sample that's taken is alone between gaps, and gives an attach. Its stamp has 2 ms for each
+// of its seconds, and the offsets are whole seconds, so the event's time shows which stamp it had.
+test "samples keep the order of their stamps, and a resend adds none" (steps: Steps) {
+  set_time_limit(5m)
+  with_server(() => {
+    (olga, station) = set_up(`{"high_mv":3000,"low_mv":1000,"hold_ms":0,"max_gap_ms":1}`)
+    batches = steps.map(step => step.seconds().map(second => (second * 1002, high)))
+    var accepted = 0
+    for i, step in steps {
+      if step.offset is some(offset) { set_offset(olga, offset * 1000) }
+      accepted += send(station, batches[i]).0
+    }
+
+    events = events_shown(olga)
+    stamps = events.filter(event => event.kind == :attach).map(event => event.at.ms() % 1000)
+    expect stamps.size == accepted and stamps.is_sorted() and Set.of(stamps).size == accepted
+
+    expect send(station, batches.flat_map(batch => batch)).0 == 0 and events_shown(olga) == events
   })
 }
 
