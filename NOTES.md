@@ -1,7 +1,7 @@
 # Notes
 
 ## Open questions about the spec
-1. **Should an operator be able to say that a station's clock has been set back?** The ticket adds the current offset to the times that a station sends. Taken alone, that would count a batch twice if it's resent after a change of offset, so rule 5 wins, and a stamp keeps the offset that it first got. But a clock that's set back repeats its stamps, and those can't be told from a resend. So if someone sets an hour-fast clock right and the offset goes back to 0, the next hour's samples are still moved back an hour, and that hour is unknown. Avoiding that takes a way to tell the server that the old batches won't be resent.
+None.
 
 ## Rules that must always hold
 1. A bounce is never an event: a dock attaches or detaches only after the voltage has stayed past the opposite threshold for the whole hold time. When it has, the event isn't missed.
@@ -21,14 +21,15 @@
 15. Setting an offset changes no sheet. Once an offset changes, the events that a dock had then never change, nor does its dock time up to its newest sample then.
 16. An offset affects only its own station's docks.
 17. A station whose offset has always been 0 is answered as if there were no offsets, and about as fast.
+18. The samples that a dock takes keep the order of their stamps, unless it was sent stamps before changes of offset closed the past.
 
 ## Other rules
 - A dock that comes out of unknown gets an attach or a detach once the voltage has held, even if it was in the same state before the gap. So that attach means "seen docked", and needn't mean that someone put a scanner in just then.
 - A voltage exactly on a threshold isn't past it.
 - A sample's *stamp* is the time that its station sends, and its time is that plus an offset. Every other rule goes by the time.
-- A dock's *era* is the range of stamps that it has been sent under one offset, including those of ignored samples, but not of refused batches. A stamp in an era gets that era's offset, or the oldest one's if there are several. Any other gets the station's current offset, and widens the latest era, or starts a new one if the offset differs.
+- A dock has been *sent* the stamps of its ignored samples too, but not those of refused batches. A stamp that's no later than one of them takes the offset of the next. Only a later one takes the station's current offset.
 - A change of offset waits for the station's uploads that are under way, and its later ones wait for the change. So a batch is wholly before it or wholly after it.
-- A dock that had samples before there were offsets has an era with offset 0, from 1970 to its newest sample at the upgrade.
+- A stamp that had an offset before an upgrade keeps it. In a dock from before there were offsets, every stamp up to its newest sample then has offset 0.
 - A batch is read as if its samples had come one at a time, in the order given. A sample that's older than the newest so far is taken as late if it's at most 7 days older, is after the dock's newest at the last change of offset, and lies strictly inside a gap, before the first sample, or between the last sample that its batch added and the dock's next in time. Any other that isn't new is ignored.
 - The last sample that a batch added may be a new one, which has no next sample. An ignored sample doesn't take its place.
 - An ignored sample is also `lost` if it's earlier than the dock's first sample, or strictly inside a gap, even one that gave no event, when its turn comes. It changes nothing, and is reported again each time that it's sent.

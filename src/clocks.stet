@@ -8,10 +8,9 @@ import ./clocks_spec { fixed_offset, keeps_offsets, offset_of }
 import ./debounce { Sample }
 import ./stations { OffsetMs }
 
-// The range of stamps that a dock was sent under one offset. A dock's eras are numbered from 1.
-pub data Era is Row { number: Int, offset_ms: OffsetMs, first_stamp: Moment, last_stamp: Moment }
-
-fn Era.has(self, stamp: Moment) -> Bool { @first_stamp <= stamp <= @last_stamp }
+// The stamps that have one offset. They run from just after the era before, or from the beginning
+// of time, up to `last_stamp`.
+pub data Era is Row { offset_ms: OffsetMs, last_stamp: Moment }
 
 pub data DockClock {
   offset_ms: OffsetMs,    // The station's current one.
@@ -19,22 +18,19 @@ pub data DockClock {
   eras: List<Era>,        // Oldest first. Only the last can grow.
 }
 
-// Eras overlap if the station's clock has gone back. The oldest that has a stamp then decides.
+// Only a stamp that's later than all that the dock has been sent gets the current offset.
 fn DockClock.offset_for(edit self, stamp: Moment) -> OffsetMs {
   claim result == offset_of(old self, stamp) and fixed_offset(@eras, stamp) == result
   claim keeps_offsets(old @eras, @eras)
   claim every other: Moment { offset_of(self, other) == offset_of(old self, other) }
   claim if fixed_offset(old @eras, stamp) is not none { self == old self }
 
-  if @eras.first_where(era => era.has(stamp)) is some(era) { return era.offset_ms }
+  if @eras.first_where(era => stamp <= era.last_stamp) is some(era) { return era.offset_ms }
 
   if @eras.last()?.offset_ms == @offset_ms {
-    edit latest = @eras[@eras.size - 1]
-    latest.first_stamp = min(latest.first_stamp, stamp)
-    latest.last_stamp = max(latest.last_stamp, stamp)
+    @eras[@eras.size - 1].last_stamp = stamp
   } else {
-    number = (@eras.last()?.number else 0) + 1
-    @eras.push(Era { number, offset_ms: @offset_ms, first_stamp: stamp, last_stamp: stamp })
+    @eras.push(Era { offset_ms: @offset_ms, last_stamp: stamp })
   }
 
   @offset_ms
@@ -97,15 +93,18 @@ pub fn load(edit tx: Tx, by: Uploader, dock_id: Int, samples: [Sample]) -> DockC
     return DockClock { offset_ms, closed_until: none, eras: [] }
   }
 
-  if latest.number == 1 {
+  stamps = samples.map(sample => sample.at)
+  if stamps.all(stamp => stamp > latest.last_stamp) {
     return DockClock { offset_ms: station_offset_ms, closed_until, eras: [latest] }
   }
 
-  stamps = samples.map(sample => sample.at)
+  past_eras = access.past_eras_for(by)
   past = tx.all<Era>("""
-    select * from {access.past_eras_for(by)}
-    where dock_id = {dock_id} and last_stamp >= {stamps.min()} and first_stamp <= {stamps.max()}
-    order by number
+    select * from {past_eras}
+    where dock_id = {dock_id} and last_stamp >= {stamps.min()} and last_stamp <= coalesce((
+      select min(later.last_stamp) from {past_eras} later
+      where later.dock_id = {dock_id} and later.last_stamp >= {stamps.max()}), {latest.last_stamp})
+    order by last_stamp
     """)
 
   DockClock { offset_ms: station_offset_ms, closed_until, eras: past + [latest] }
@@ -117,7 +116,7 @@ data Current is Row { station_offset_ms: OffsetMs, closed_until: Moment?, latest
 // round trip, where `select … for update` takes two.
 fn lock_latest(edit tx: Tx, by: Uploader, dock_id: Int) -> Current? {
   tx.execute_one<Current>("""
-    update {access.latest_eras_for(by)} set number = number
+    update {access.latest_eras_for(by)} set offset_ms = offset_ms
     where dock_id = (select dock.id from {access.own_docks(by)} where dock.id = {dock_id})
     returning (select station.offset_ms from {access.own_station(by)}) as station_offset_ms, *
     """)
@@ -136,14 +135,15 @@ pub fn save(edit tx: Tx, by: Uploader, dock_id: Int, loaded: DockClock, clock: D
   latest = clock.eras.last() else return
   if loaded.eras.last() is some(era) {
     if era == latest { return }
-    if era.number != latest.number { tx.insert(access.past_eras_for(by), EraRow { dock_id, era }) }
+    if era.offset_ms != latest.offset_ms {
+      tx.insert(access.past_eras_for(by), EraRow { dock_id, era })
+    }
   }
 
   tx.execute("""
-    insert into {access.latest_eras_for(by)} (dock_id, number, offset_ms, first_stamp, last_stamp)
-    values
-      ({dock_id}, {latest.number}, {latest.offset_ms}, {latest.first_stamp}, {latest.last_stamp})
-    on conflict (dock_id) do update set number = excluded.number, offset_ms = excluded.offset_ms,
-      first_stamp = excluded.first_stamp, last_stamp = excluded.last_stamp
+    insert into {access.latest_eras_for(by)} (dock_id, offset_ms, last_stamp)
+    values ({dock_id}, {latest.offset_ms}, {latest.last_stamp})
+    on conflict (dock_id) do update
+      set offset_ms = excluded.offset_ms, last_stamp = excluded.last_stamp
     """)
 }

@@ -2,9 +2,9 @@
 import ./clocks { DockClock, Era }
 import ./debounce { Sample }
 
-// The offset of the oldest era that has the stamp.
+// The offset of the first era that reaches the stamp.
 pub spec fn fixed_offset(eras: [Era], stamp: Moment) -> Int? {
-  eras.first_where(era => era.first_stamp <= stamp and stamp <= era.last_stamp)?.offset_ms
+  eras.first_where(era => stamp <= era.last_stamp)?.offset_ms
 }
 
 pub spec fn offset_of(clock: DockClock, stamp: Moment) -> Int {

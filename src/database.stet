@@ -206,5 +206,36 @@ pub Migrations is db.Schema {
     // Earlier changes of offset close nothing. An older build would fill the gaps that are closed.
     db.step("add_closed_until", "alter table latest_era add column closed_until timestamptz")
       .block_rollback(),
+    // Eras were ranges, and where they overlapped, the oldest decided. An offset could only change
+    // at a range's edge, so each edge that was in a range now ends an era with that offset. A stamp
+    // that was in none gets the next one's. `offset 0` has Postgres find the edges by their index.
+    db.step(
+      "make_eras_consecutive",
+      """
+        create table old_era as
+          select dock_id, number, offset_ms, first_stamp, last_stamp from past_era
+          union all select dock_id, number, offset_ms, first_stamp, last_stamp from latest_era;
+        create table edge as
+          select dock_id, last_stamp as stamp from old_era
+          union select dock_id, first_stamp - interval '1 microsecond' from old_era;
+        create index on edge (dock_id, stamp);
+
+        delete from past_era;
+        alter table past_era
+          drop column number, drop column first_stamp, add primary key (dock_id, last_stamp);
+        insert into past_era (dock_id, last_stamp, offset_ms)
+          select distinct on (dock_id, stamp) dock_id, stamp, offset_ms from old_era, lateral (
+            select stamp from edge
+            where dock_id = old_era.dock_id and stamp between first_stamp and last_stamp offset 0) inside
+          order by dock_id, stamp, number;
+        drop table old_era, edge;
+
+        alter table latest_era drop column number, drop column first_stamp;
+        update latest_era set (offset_ms, last_stamp) = (
+          select offset_ms, last_stamp from past_era
+          where dock_id = latest_era.dock_id order by last_stamp desc limit 1);
+        delete from past_era where (dock_id, last_stamp) in (select dock_id, last_stamp from latest_era)
+        """,
+    ).block_rollback(),
   ]
 }

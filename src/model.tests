@@ -77,24 +77,15 @@ data Model {
   spared: List<Int> = [],  // By each revision.
   offset: Offset = :zero,
   closed_until: Int? = none,
-  stamps: List<(Int, Offset)> = [],  // Each that got the current offset, in order of arrival.
-  times: Map<Int, Int> = Map(),      // By stamp.
+  offsets: Map<Int, Offset> = Map(),  // By each stamp that has been sent.
 }
 
-fn Model.offset_for(edit self, stamp: Int) -> Offset {
-  for era in @stamps.chunks_by(sent => sent.1) {
-    if era.any(sent => sent.0 <= stamp) and era.any(sent => sent.0 >= stamp) { return era[0].1 }
-  }
-
-  @stamps.push((stamp, @offset))
-  @offset
-}
-
-// A stamp must never be given two times, or a resend could count again.
+// A stamp that has been sent is its own next, so it's never given two times.
 fn Model.time_for(edit self, stamp: Int) -> Int {
-  at = stamp + @offset_for(stamp).ms * 1000
-  expect @times.get_or_insert(stamp, at) == at
-  at
+  next = @offsets.keys().filter(sent => sent >= stamp).min()
+  offset = if next is some(sent) { @offsets[sent] } else { @offset }
+  @offsets[stamp] = offset
+  stamp + offset.ms * 1000
 }
 
 fn Model.state(self) -> Text { @readings.last()?.state else "unknown" }
@@ -475,7 +466,7 @@ test "the server agrees with the model as gaps are filled in any order" {
 }
 
 // Generated actions seldom change an offset twice with a backlog on each side. Dock b only has its
-// station's changes, and dock c's clock is set back across its eras, which then overlap.
+// station's changes, and dock c's clock is set back across its eras.
 test "the server agrees with the model across changes of offset" {
   set_time_limit(5m)
   (first, second) = (each(Offset.all), each(Offset.back, :zero, :just_ahead))
