@@ -10,6 +10,7 @@ import time
 import urllib.error
 import urllib.request
 from concurrent.futures import ThreadPoolExecutor
+from contextlib import contextmanager
 from datetime import datetime, timedelta, timezone
 
 PORTS = [int(os.environ["PORT"]), int(os.environ["PORT"]) + 1]
@@ -124,6 +125,55 @@ def check_largest_backlog(operator):
     assert (receipt["late"], receipt["new_events"]) == (MAX_SAMPLES, MAX_SAMPLES - 1)
     assert kinds_of(operator, dock) == ["attach", "detach"] * (7 * MAX_SAMPLES // 2)
     assert seconds_of(operator, dock, "2024-02") == ("35000", "34999")
+
+
+@contextmanager
+def backup_running():
+    """Holds a snapshot open, so that Postgres has to keep every row that's deleted meanwhile."""
+    command = ["psql", "-XqAt", "-v", "ON_ERROR_STOP=1", os.environ["DATABASE_URL"]]
+    with subprocess.Popen(command, stdin=subprocess.PIPE, stdout=subprocess.PIPE, text=True) as psql:
+        print("begin isolation level repeatable read read only; select count(*) from dock;", file=psql.stdin, flush=True)
+        assert int(psql.stdout.readline()) > 0
+        yield
+        assert psql.poll() is None
+
+
+def send_in_time(dock, key, seconds):
+    """Sends the samples in the largest batches, which each have 10 s, and returns the receipts."""
+    receipts = []
+    for first in range(0, len(seconds), MAX_SAMPLES):
+        batch = batch_of(seconds[first : first + MAX_SAMPLES], lambda _: HIGH)
+        began = time.monotonic()
+        receipts.append(tuple(json_of("POST", f"/docks/{dock}/samples", key, batch).values()))
+        took = time.monotonic() - began
+        assert took < 10, f"the batch from {seconds[first]} for dock {dock} took {took:.1f} s"
+    return receipts
+
+
+def check_closing_most_gaps(operator):
+    for later_events in (0, 50_000):
+        dock, key = add_dock(operator, f"patchy before {later_events}", hold_ms=0, max_gap_ms=1000)
+        send_in_time(dock, key, range(0, 20_001 + later_events, 2))
+        assert json_of("GET", f"/docks/{dock}", operator)["event_count"] == 20_001 + later_events
+
+        assert send_in_time(dock, key, range(1, 20_000, 2)) == [(10_000, 10_000, 0, 0, -20_000)]
+        assert kinds_of(operator, dock) == ["attach"] + ["unknown", "attach"] * (later_events // 2)
+        assert json_of("GET", f"/docks/{dock}/events", operator)["items"][0]["at"] == "2024-02-01T00:00:00.000Z"
+        assert seconds_of(operator, dock, "2024-02") == ("20000", "0")
+
+
+def check_backlog_during_backup(operator):
+    dock, key = add_dock(operator, "backed up", hold_ms=2000, max_gap_ms=5000)
+    send_in_time(dock, key, [second for second in range(80_003) if second % 8 < 3])
+    assert json_of("GET", f"/docks/{dock}", operator)["event_count"] == 20_001
+
+    with backup_running():
+        receipts = send_in_time(dock, key, [second for second in range(80_000) if second % 8 >= 3])
+    assert receipts == [(10_000, 10_000, 0, 0, -4000)] * 5
+
+    page = json_of("GET", f"/docks/{dock}/events", operator)
+    assert page["items"] == [{"number": 1, "kind": "attach", "at": "2024-02-01T00:00:02.000Z"}]
+    assert page["revision"] == 5 and seconds_of(operator, dock, "2024-02") == ("80000", "0")
 
 
 def check_racing_backlogs(operator):
@@ -269,6 +319,8 @@ try:
     token = json_of("POST", "/login", body=LOGIN)["token"]
     check_largest_batch(token)
     check_largest_backlog(token)
+    check_closing_most_gaps(token)
+    check_backlog_during_backup(token)
     check_racing_resends(token)
     check_racing_backlogs(token)
     check_following(token)
