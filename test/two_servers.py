@@ -2,6 +2,7 @@
 """Runs two copies of the built server on one database, with the largest batches and racing requests."""
 import csv
 import io
+import itertools
 import json
 import os
 import random
@@ -176,6 +177,28 @@ def check_backlog_during_backup(operator):
     assert page["revision"] == 5 and seconds_of(operator, dock, "2024-02") == ("80000", "0")
 
 
+def check_any_backlog_during_backup(operator):
+    """No batch may be slow for the rows that earlier ones deleted, wherever it lies among them.
+
+    The dock has one gap of 10,000 missing samples, and then 10,000 gaps of one. Those two backlogs
+    come in either order, and after each, every batch so far is resent.
+    """
+    live = [-10_001, *range(0, 20_001, 2)]
+    for n, backlogs in enumerate(itertools.permutations([range(-10_000, 0), range(1, 20_000, 2)])):
+        dock, key = add_dock(operator, f"any backlog {n}", hold_ms=0, max_gap_ms=1000)
+        send_in_time(dock, key, live)
+        sent = list(live)
+        with backup_running():
+            for backlog in backlogs:
+                assert send_in_time(dock, key, backlog)[0][:4] == (10_000, 10_000, 0, 0)
+                sent += backlog
+                for accepted, _, _, lost, new_events in send_in_time(dock, key, sent):
+                    assert (accepted, lost, new_events) == (0, 0, 0)
+
+        assert kinds_of(operator, dock) == ["attach"]
+        assert [seconds_of(operator, dock, month)[0] for month in ("2024-01", "2024-02")] == ["10001", "20000"]
+
+
 def check_racing_backlogs(operator):
     for n in range(5):
         dock, key = add_dock(operator, f"backlog {n}", hold_ms=2000, max_gap_ms=5000)
@@ -321,6 +344,7 @@ try:
     check_largest_backlog(token)
     check_closing_most_gaps(token)
     check_backlog_during_backup(token)
+    check_any_backlog_during_backup(token)
     check_racing_resends(token)
     check_racing_backlogs(token)
     check_following(token)
