@@ -237,5 +237,25 @@ pub Migrations is db.Schema {
         delete from past_era where (dock_id, last_stamp) in (select dock_id, last_stamp from latest_era)
         """,
     ).block_rollback(),
+    // This runs for each deleted event, so it looks at that one number, and not at the deleted rows
+    // after it. With `=` in place of `between`, any of the indexes would give the order.
+    db.step(
+      "check_replaced_by_its_number",
+      """
+        create or replace function check_replaced() returns trigger language plpgsql
+          set enable_seqscan = off set enable_sort = off as $$
+        begin
+          if exists (
+            select from dock
+            where id = old.dock_id and event_count >= old.number and old.number is distinct from (
+              select number from event
+              where dock_id = old.dock_id and number between old.number and old.number
+              order by number limit 1))
+          then raise 'a dock has lost an event that it counts';
+          end if;
+          return null;
+        end $$
+        """,
+    ).ignorable(),
   ]
 }
