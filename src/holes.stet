@@ -60,29 +60,47 @@ pub fn save(edit tx: Tx, by: Uploader, dock_id: Int, holes: [Hole], openings: [O
   _ = tx.insert_all(access.openings_for(by), rows)
 }
 
-// Returns each hole that one of the times lies in. Holes don't overlap, so only the first that ends
-// after a time can hold it, and each time takes one lookup however many holes there are.
+// Returns the first hole that ends after each of the times, oldest first. Holes don't overlap, so
+// no other can hold that time. Each lookup starts from the first time after the hole that the last
+// one found, so none steps over the same deleted rows, which stay for as long as a backup runs.
 pub fn around(edit tx: Tx, by: Uploader, dock_id: Int, times: [Moment]) -> List<Span> {
   if times.is_empty() { return [] }
+  (holes, in_order) = (access.holes_for(by), times.sorted())
   tx.all<Span>("""
-    select distinct next_hole.* from unnest({times}::timestamptz[]) sample (at), lateral (
-      select starts_at, ends_at, max_gap_ms from {access.holes_for(by)}
-      where hole.dock_id = {dock_id} and hole.ends_at > sample.at
-      order by hole.ends_at limit 1) next_hole
-    where next_hole.starts_at is null or next_hole.starts_at < sample.at
+    with recursive found as (
+      (select starts_at, ends_at, max_gap_ms from {holes}
+        where hole.dock_id = {dock_id} and hole.ends_at > {in_order[0]}
+        order by hole.ends_at limit 1)
+      union all
+      select next_hole.* from found, lateral (
+        select starts_at, ends_at, max_gap_ms from {holes}
+        where hole.dock_id = {dock_id} and hole.ends_at
+          > ({in_order}::timestamptz[])[width_bucket(found.ends_at, {in_order}::timestamptz[]) + 1]
+        order by hole.ends_at limit 1) next_hole)
+    select * from found order by ends_at
     """)
 }
 
-// Returns each hole that one of the late samples lies in, and the hole after it, oldest first. Only
-// an older build left these columns null, and its holes come before any that can be filled.
-pub fn fillings_for(edit tx: Tx, by: Uploader, dock_id: Int, late: [Sample]) -> List<Filling> {
+// Returns each hole that one of the late samples lies in, and the hole after it, oldest first.
+// `spans` are from `around`, and are looked up once each, for the same reason as there. Only an
+// older build left these columns null, and its holes come before any that can be filled.
+pub fn fillings_for(
+  edit tx: Tx,
+  by: Uploader,
+  dock_id: Int,
+  spans: [Span],
+  late: [Sample],
+) -> List<Filling> {
+  filled = Set.of(
+    late.map(sample => spans[spans.partition_point(span => span.ends_at <= sample.at)].ends_at)
+  )
   holes = tx.all<Hole>("""
     select distinct on (found.at) found.*
-    from unnest({late.map(sample => sample.at)}::timestamptz[]) sample (at), lateral (
+    from unnest({filled.keys()}::timestamptz[]) filled (ends_at), lateral (
       select state, starts_at as last_sample_at, high_since, low_since, resumed_at,
-        ends_at as at, end_mv as mv, high_mv, low_mv, hold_ms, max_gap_ms
+        hole.ends_at as at, end_mv as mv, high_mv, low_mv, hold_ms, max_gap_ms
       from {access.holes_for(by)}
-      where hole.dock_id = {dock_id} and hole.ends_at > sample.at
+      where hole.dock_id = {dock_id} and hole.ends_at >= filled.ends_at
       order by hole.ends_at limit 2) found
     where state is not null and found.mv is not null and high_mv is not null and low_mv is not null
       and hold_ms is not null and max_gap_ms is not null

@@ -13,7 +13,7 @@ import ./dock_time_spec { follow_on, is_consistent, sums_up }
 import ./holes
 import ./holes_spec { holes_are_past }
 import ./late
-import ./refill
+import ./refill { Filling }
 
 data Dock is Row {
   station_id: Int,
@@ -329,7 +329,8 @@ pub fn save_batch(
   if choice.late.is_empty() { return Receipt { ..receipt, lost: choice.lost } }
 
   dock = saved.stored.dock else panic("an upload never removes its dock")
-  event_count = save_late(edit tx, by, dock_id, dock, before.event_count, choice.late)
+  fillings = holes.fillings_for(edit tx, by, dock_id, spans, choice.late)
+  event_count = save_late(edit tx, by, dock_id, dock, before.event_count, fillings)
   Receipt {
     accepted: receipt.accepted + choice.late.size,
     late: choice.late.size,
@@ -347,9 +348,8 @@ fn save_late(
   dock_id: Int,
   dock: Dock,
   old_count: Int,
-  samples: [Sample],
+  fillings: [Filling],
 ) -> Int {
-  fillings = holes.fillings_for(edit tx, by, dock_id, samples)
   start = fillings[0].hole.starts_at()
   saved = corrections.entries_from(edit tx, by, dock_id, dock.event_count, start)
 
