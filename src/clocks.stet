@@ -4,8 +4,9 @@ import sql { Row }
 import server/db { Tx }
 import server/row
 import ./access { Operator, Uploader }
-import ./clocks_spec { fixed_offset, keeps_offsets, offset_of }
+import ./clocks_spec { end_by, fixed_offset, keeps_offsets, offset_of }
 import ./debounce { Sample }
+import ./debounce_spec { are_covered }
 import ./stations { OffsetMs }
 
 // The stamps that have one offset. They run from just after the era before, or from the beginning
@@ -22,7 +23,12 @@ pub data DockClock {
 fn DockClock.offset_for(edit self, stamp: Moment) -> OffsetMs {
   claim result == offset_of(old self, stamp) and fixed_offset(@eras, stamp) == result
   claim keeps_offsets(old @eras, @eras)
-  claim every other: Moment { offset_of(self, other) == offset_of(old self, other) }
+  claim every other: Moment {
+    offset_of(self, other) == offset_of(old self, other)
+      and (fixed_offset(@eras, other) is none)
+        == (fixed_offset(old @eras, other) is none and other > stamp)
+  }
+
   claim if fixed_offset(old @eras, stamp) is not none { self == old self }
 
   if @eras.first_where(era => stamp <= era.last_stamp) is some(era) { return era.offset_ms }
@@ -45,11 +51,20 @@ pub fn DockClock.correct(edit self, samples: [Sample]) -> List<Sample> {
 
   claim every stamp: Moment { offset_of(self, stamp) == offset_of(old self, stamp) }
 
-  // From now on each of the stamps has that offset, as earlier ones have theirs.
-  claim every sample in samples { fixed_offset(@eras, sample.at) is not none }
+  // From now on every stamp up to the batch's latest has that offset, and no later one is fixed.
+  claim every stamp: Moment {
+    (fixed_offset(@eras, stamp) is none)
+      == (fixed_offset(old @eras, stamp) is none and every sample in samples { stamp > sample.at })
+  }
+
   claim keeps_offsets(old @eras, @eras)
   claim if every sample in samples { fixed_offset(old @eras, sample.at) is not none } {
     self == old self
+  }
+
+  // The dock's newest sample covers each batch that it has read, and so covers its eras too.
+  claim every newest: Moment {
+    if end_by(old @eras, newest) and are_covered(result, newest) { end_by(@eras, newest) }
   }
 
   // A station whose offset has always been 0 keeps its own times.

@@ -18,6 +18,11 @@ pub spec fn keeps_offsets(before: [Era], after: [Era]) -> Bool {
   }
 }
 
+// No stamp in the eras has a time after `newest`.
+pub spec fn end_by(eras: [Era], newest: Moment) -> Bool {
+  every era in eras { era.last_stamp + Duration.from_ms(era.offset_ms) <= newest }
+}
+
 // ## What must never go wrong
 
 // Whatever offsets and batches come in between, a resend has the same times and changes no era. The
@@ -35,4 +40,16 @@ pub fn resend_lands_the_same(
   proof_only(
     if keeps_offsets(first_clock.eras, later.eras) { again == first and later_clock == later }
   )
+}
+
+// `clock` and `newest` are a dock's at a change of offset. Until the next, it only takes samples
+// after `newest`. Those all have the one offset, and later stamps than any that it had been sent,
+// so they keep the order of their stamps, both among themselves and with the earlier ones.
+pub proof fn order_is_kept(clock: DockClock, newest: Moment, stamp: Moment) {
+  require end_by(clock.eras, newest)
+
+  claim if stamp + Duration.from_ms(offset_of(clock, stamp)) > newest {
+    offset_of(clock, stamp) == clock.offset_ms
+      and every era in clock.eras { era.last_stamp < stamp }
+  }
 }
