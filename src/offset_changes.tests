@@ -75,6 +75,26 @@ test "samples keep the order of their stamps, and a resend adds none" (steps: St
   })
 }
 
+test "a sample from before the first can't complete a hold in the closed past" {
+  with_server(() => {
+    (olga, station) = set_up(rule_in_seconds)
+    _ = send(station, each_second(2, 3, low))
+    set_offset(olga, 1000)
+    expect send(station, at_seconds([0], low)) == (0, 0, 1, 1, 0) and events_shown(olga).is_empty()
+  })
+}
+
+test "a higher offset doesn't carry an earlier stamp past a later one" {
+  with_server(() => {
+    (olga, station) = set_up(rule_in_seconds)
+    _ = send(station, at_seconds([0]))
+    set_offset(olga, -1000)
+    _ = send(station, at_seconds([2]))
+    set_offset(olga, 1000)
+    expect send(station, each_second(0, 1)) == (0, 0, 2, 0, 0)
+  })
+}
+
 test "a backlog that races a change of offset is saved before that's answered, or is lost" {
   with_server(() => {
     (olga, station) = set_up(rule_in_seconds)
