@@ -21,7 +21,7 @@ None.
 15. Setting an offset changes no sheet. Once an offset changes, the events that a dock had then never change, nor does its dock time up to its newest sample then.
 16. An offset affects only its own station's docks.
 17. A station whose offset has always been 0 is answered as if there were no offsets, and about as fast.
-18. The samples that a dock takes keep the order of their stamps, unless it was sent stamps before changes of offset closed the past.
+18. In a new dock, the samples that are taken keep the order of their stamps.
 
 ## Other rules
 - A dock that comes out of unknown gets an attach or a detach once the voltage has held, even if it was in the same state before the gap. So that attach means "seen docked", and needn't mean that someone put a scanner in just then.

@@ -32,7 +32,7 @@ Tried on the built server and Postgres 15:
 None found.
 
 ### For the owner to decide
-Each of these was tried, and follows the rules in NOTES.md. The most harmful is first. Times and rules are as in the ticket's cases, and a receipt is (accepted, late, ignored, lost, new_events).
+Each of these was tried, and follows the rules in NOTES.md. The most harmful is first. (Since decided. A change of offset now closes the past, and an earlier stamp takes the next one's offset. README.md gives the limits that stay.) Times and rules are as in the ticket's cases, and a receipt is (accepted, late, ignored, lost, new_events).
 1. **Should an operator be able to say that a clock has gone back?** This is the open question in NOTES.md, and it costs more than an unknown hour.
    - *It can make up events.* With offset -3600000, send 3600 to 4199 and 4800 to 7200 at 5000 mV. Set the clock right and the offset to 0, as README.md advises, and send 3601 to 7299 at 0 mV. That gets (699, 600, 3000, 0, 2). The dock now has a detach at 602 and ten empty minutes, in a gap from an hour before the scanner was taken out. Nothing can undo that.
    - *An offset can't correct a clock that jumps back.* Send 0 to 7199, let the clock drop an hour, and set 3600000 at once. The next hour's samples, stamped 3600 to 7199, get (0, 0, 3600, 0, 0), just like a harmless resend. A larger jump loses more.
@@ -52,7 +52,7 @@ Tried on the built server and Postgres 15, where the last review didn't look:
 - Backlogs that close thousands of gaps, with and without another program reading the database.
 
 ### Bugs
-1. **A backlog that closes thousands of gaps takes half a minute, and can fail with 503.** README.md gives about 2 s for a correction of 50,000 events, and a failure only well past 300,000. The ticket for late batches says that the largest one succeeds on a dock with 50,000 later events. So each batch below should get 200 within a few seconds. Times are in seconds, samples are 5000 mV, and each dock is in a new database.
+1. **A backlog that closes thousands of gaps takes half a minute, and can fail with 503.** (Since fixed.) README.md gives about 2 s for a correction of 50,000 events, and a failure only well past 300,000. The ticket for late batches says that the largest one succeeds on a dock with 50,000 later events. So each batch below should get 200 within a few seconds. Times are in seconds, samples are 5000 mV, and each dock is in a new database.
    - *One batch.* With `hold_ms` 0 and `max_gap_ms` 1000, send the even seconds from 0 to 20000, which gives 20,001 events. Then send the 10,000 odd seconds in one batch. It should get (10000, 10000, 0, 0, -20000). Over seven tries, four of them with 50,000 more events after it, it got that four times, in 27 to 31 s. The other three got 503 after 31 s, and saved nothing. The same batch at 0 mV, which leaves the count of events as it is, takes 1 s. Closing 1,000, 2,500 and 5,000 gaps takes 0.5, 1.7 and 6 s.
    - *A day's backlog, while another program reads.* With the ticket's rule, send 8i, 8i+1 and 8i+2 for each i from 0 to 10000. In psql, run `begin isolation level repeatable read read only; select count(*) from dock;` and leave it open, as a backup or a long report would. README.md allows that. Then send all the missing seconds, oldest first, in batches of 10,000. They took 2, 5 and 15 s, and the fourth got 503 after 31 s, as did its resend. It was taken once the reader had gone. With no reader, each takes 1 to 3 s.
 
