@@ -99,6 +99,8 @@ proof fn batch_only_earns(
   if batch.last() is some(sample) {
     earlier = batch[..batch.size - 1]
     batch_only_earns(period, state, before, rule, earlier, next)
+
+    // The last sample then adds just the time since the one before it.
     dock_time_spec.sample_earns(period, state, after_batch(before, rule, earlier), rule, sample)
   }
 }
