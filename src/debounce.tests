@@ -1,7 +1,6 @@
+import ./main { high, low, middle }
+
 const usual = Rule { high_mv: 3000, low_mv: 1000, hold_ms: 200, max_gap_ms: 500 }
-const high = 5000
-const middle = 2000
-const low = 0
 
 // Each reading is a time in milliseconds and a voltage.
 fn samples_of(readings: [(Int, Int)]) -> List<Sample> {

@@ -4,15 +4,11 @@ import server/scenarios { kill, set_peer, start }
 import server/test_db
 import ./database
 import ./main {
-  at_seconds, docked_seconds, each_second, events_of, issue_key, operator, rule_in_seconds, send,
-  set_up, try_add_dock, upload, with_server,
+  at_seconds, docked_seconds, each_second, events_of, issue_key, middle, operator, rule_in_seconds,
+  send, set_up, try_add_dock, upload, week, with_server,
 }
 
 with scenarios
-
-const middle = 2000
-
-const week = 7 * 86_400
 
 // After this, no sample from the first hour is taken.
 fn a_week_later() -> List<(Int, Int)> { at_seconds([week + 3600], middle) }

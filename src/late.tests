@@ -1,4 +1,4 @@
-const week = 7 * 86_400
+import ./main { week }
 
 fn hole(start: Int?, end: Int, max_gap_ms: GapMs? = 5000) -> Span {
   Span {

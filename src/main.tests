@@ -74,7 +74,9 @@ pub fn set_up(rule: Str = usual_rule) -> (TestClient, TestClient) {
   (olga, issue_key(olga, station_id))
 }
 
+// These voltages are above, between and below the thresholds of the tests' usual rules.
 pub const high = 5000
+pub const middle = 2000
 pub const low = 0
 
 // Readings count their milliseconds from here, which is nine hours before a scene begins.
@@ -95,6 +97,7 @@ pub fn sheet_rows(viewer: TestClient, month: Str) -> List<Text> {
 
 // Some tests count in seconds from the start of December, with a rule to match.
 pub const rule_in_seconds: Str = `{"high_mv":3000,"low_mv":1000,"hold_ms":2000,"max_gap_ms":5000}`
+pub const week = 7 * 86_400
 const december_ms = -90 * 24 * 3_600_000
 
 pub fn at_seconds(seconds: [Int], mv: Int = high) -> List<(Int, Int)> {

@@ -4,7 +4,8 @@
 import json
 import server/scenarios { TestClient, kill, start }
 import ./main {
-  add_station, issue_key, set_offset, set_up, sheet_rows, start_of_march, try_add_dock, with_server,
+  add_station, issue_key, set_offset, set_up, sheet_rows, start_of_march, try_add_dock, week,
+  with_server,
 }
 
 with scenarios
@@ -27,10 +28,10 @@ fn Rule.as_json(self) -> Text {
 // These lie on and around the rules' thresholds.
 table Voltage | mv: Int {
   highest     | 3002
-  high        | 3001
+  just_high   | 3001
   on_high     | 3000
   on_low      | 1000
-  low         | 999
+  just_low    | 999
   lowest      | 998
 }
 
@@ -139,7 +140,7 @@ fn Model.read_all(edit self) {
 
 type Fate = new | late | lost | ignored
 
-const week = 7 * 86_400_000_000
+const week_micros = week * 1_000_000
 
 // `last_added` is the time of the last sample that this one's batch added.
 fn Model.receive(edit self, at: Int, mv: Int, last_added: Int?) -> Fate {
@@ -152,7 +153,7 @@ fn Model.receive(edit self, at: Int, mv: Int, last_added: Int?) -> Fate {
   next = @readings[i]
   if next.at == at { return :ignored }
   is_unseen = i == 0 or next.follows_gap
-  is_recent = @readings[@readings.size - 1].at - at <= week
+  is_recent = @readings[@readings.size - 1].at - at <= week_micros
   is_open = @closed_until is not some(end) or at > end
   if not (is_recent and is_open and (is_unseen or @readings[i - 1].at == last_added)) {
     return if is_unseen { :lost } else { :ignored }
@@ -297,7 +298,7 @@ fn Dock.act(edit self, operator: TestClient, action: Action) {
       @taken.push((@now, voltage.mv))
     }
     :set_clock_back(pause, repeats) => @now -= repeats * pause.micros(@model.rule)
-    :set_clock_back_a_week => @now -= week
+    :set_clock_back_a_week => @now -= week_micros
     :send => @send_from(@first_unsent)
     :resend_all => @send_from(0)
     :hold_back => {

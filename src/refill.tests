@@ -1,4 +1,5 @@
 import ./debounce { Rule }
+import ./main { high, low, middle }
 
 table Setting | hold_ms: Int | max_gap_ms: Int {
   usual       | 2000         | 3000
@@ -11,9 +12,9 @@ fn Setting.rule(self) -> Rule {
 }
 
 table Voltage | mv: Int {
-  high        | 5000
-  middle      | 2000
-  low         | 0
+  above       | high
+  between     | middle
+  below       | low
 }
 
 type Seconds = Int where 1 <= it <= 4
@@ -100,9 +101,9 @@ test "filling holes leaves just what the samples would have in time order" (
 }
 
 test "a hold runs on through two filled gaps, unless a voltage or a new rule breaks it" {
-  on_time = Run { pause: 1, voltage: :high, repeats: 2, is_withheld: false, set: none }
+  on_time = Run { pause: 1, voltage: :above, repeats: 2, is_withheld: false, set: none }
   withheld = Run { ..on_time, repeats: each(2, 3), is_withheld: true }
-  middle = Run { ..on_time, voltage: each(Voltage.all), set: each(none, some(Setting.slow)) }
+  second = Run { ..on_time, voltage: each(Voltage.all), set: each(none, some(Setting.slow)) }
   last = Run { ..on_time, repeats: each(1, 5), pause: each(1, 3) }
-  expect_as_in_time(:slow, [on_time, withheld, middle, withheld, on_time, last])
+  expect_as_in_time(:slow, [on_time, withheld, second, withheld, on_time, last])
 }
