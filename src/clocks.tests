@@ -1,12 +1,12 @@
 import tasks
 import server/db
-import server/scenarios { Reply, TestClient, anonymous, becomes_true, kill, set_peer, start, wait }
+import server/scenarios { Reply, TestClient, anonymous, becomes_true, kill, start, wait }
 import server/test_db
 import ./database
 import ./main {
-  add_station, docked_seconds, each_second, events_in, events_of, high, issue_key, low, operator,
-  rule_in_seconds, send, set_offset, set_up, sheet_rows, start_of_march, try_add_dock, upload,
-  with_server,
+  add_station, delays, docked_seconds, each_second, events_in, events_of, high, issue_key, low,
+  operator, outcomes_of, rule_in_seconds, send, set_offset, set_up, sheet_rows, stagger,
+  start_of_march, try_add_dock, upload, with_server,
 }
 
 with scenarios
@@ -430,30 +430,24 @@ test "copies of a batch that race a new offset count once, under one offset or t
   with_server(() => {
     (olga, station) = set_up(rule_in_seconds)
     is_first_batch = each(true, false)
-    set_peer("sql", :slow(10ms))
-    var outcomes = List.filled_by(12, i => {
-      id = try_add_dock(olga, 1, "{i}", rule_in_seconds).int_at("id")
+    outcomes = outcomes_of(olga, rule_in_seconds, delays(-120ms, 100ms, 20ms), (delay, id) => {
       set_offset(olga, 0)
       if not is_first_batch { _ = send(station, each_second(-1, -1), id) }
 
       // The later copies start while the first is still being saved.
-      (receipts, _) = tasks.all(
+      (receipts, _) = stagger(
+        delay,
         () => tasks.map_index(4, n => {
-          _ = tasks.sleep(100ms + 20ms * n)
+          _ = tasks.sleep(20ms * n)
           send(station, each_second(0, 9), id)
         }),
-        () => {
-          _ = tasks.sleep(20ms * i)
-          set_offset(olga, 60_000)
-        },
+        () => set_offset(olga, 60_000),
       )
 
       expect receipts.map(receipt => receipt.0).sorted() == [0, 0, 0, 10]
       olga.get("/docks/{id}").text_at("last_sample_at")
     })
 
-    outcomes.sort()
-    outcomes.dedup()
     expect outcomes == ["2026-12-01T00:00:09.000Z", "2026-12-01T00:01:09.000Z"]
   })
 }

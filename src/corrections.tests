@@ -3,7 +3,7 @@ import server/scenarios { TestClient, kill, set_peer, start, wait }
 import server/test_db
 import ./main {
   at_seconds, docked_seconds, each_second, events_in, events_of, low, rule_in_seconds, send, set_up,
-  sheet_rows, upload, with_server,
+  sheet_rows, sorted_unique, upload, with_server,
 }
 
 with scenarios
@@ -171,9 +171,7 @@ test "a dashboard that asks during a correction sees all of it or none of it" {
       () => send(station, each_second(60, 79)),
     )
 
-    var seen = pages.sorted()
-    seen.dedup()
-    expect seen
+    expect sorted_unique(pages)
       == [(1, 2, "detach 82, unknown 99, attach 122"), (2, 1, "detach 82, unknown 99, attach 122")]
   })
 }

@@ -1,11 +1,10 @@
-import tasks
 import server/db { Schema }
-import server/scenarios { kill, set_peer, start }
+import server/scenarios { kill, start }
 import server/test_db
 import ./database
 import ./main {
-  at_seconds, docked_seconds, each_second, events_of, issue_key, middle, operator, rule_in_seconds,
-  send, set_up, try_add_dock, upload, week, with_server,
+  at_seconds, delays, docked_seconds, each_second, events_of, issue_key, middle, operator,
+  outcomes_of, rule_in_seconds, send, set_up, stagger, try_add_dock, upload, week, with_server,
 }
 
 with scenarios
@@ -57,29 +56,18 @@ test "a lost sample counts each time that it's given, and only in its own dock's
 test "a batch that races a later one is taken, either as new or as late" {
   with_server(() => {
     (olga, station) = set_up(rule_in_seconds)
-    docks = List.filled_by(20, i => try_add_dock(olga, 1, "{i}", rule_in_seconds).int_at("id"))
-
-    // Each dock's two requests are half a round trip to the database further apart than the last's.
-    set_peer("sql", :slow(10ms))
-    var outcomes = docks.map(id => {
+    outcomes = outcomes_of(olga, rule_in_seconds, delays(-45ms, 50ms, 5ms), (delay, id) => {
       _ = send(station, at_seconds([0], middle), id)
-      lead = 5ms * (id - 11)
-      (earlier, _) = tasks.all(
-        () => {
-          _ = tasks.sleep(max(lead, 0s))
-          send(station, each_second(1, 9, middle), id)
-        },
-        () => {
-          _ = tasks.sleep(max(-lead, 0s))
-          expect send(station, at_seconds([10], middle), id) == (1, 0, 0, 0, 0)
-        },
+      (earlier, later) = stagger(
+        delay,
+        () => send(station, each_second(1, 9, middle), id),
+        () => send(station, at_seconds([10], middle), id),
       )
 
+      expect later == (1, 0, 0, 0, 0)
       earlier
     })
 
-    outcomes.sort()
-    outcomes.dedup()
     expect outcomes == [(9, 0, 0, 0, 0), (9, 9, 0, 0, 0)]
   })
 }

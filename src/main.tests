@@ -2,9 +2,10 @@
 // files' scenes start it with these helpers.
 import csv
 import json
+import tasks
 import time
 import server/db { Schema }
-import server/scenarios { Reply, TestClient, anonymous, as_user, start }
+import server/scenarios { Reply, TestClient, anonymous, as_user, set_peer, start }
 import server/test_db
 import ./debounce { Event, Sample }
 
@@ -135,4 +136,45 @@ pub fn events_of(viewer: TestClient) -> Text { events_in(viewer.get("/docks/1/ev
 
 pub fn docked_seconds(viewer: TestClient) -> Text {
   csv.rows(viewer.get("/dock-time/2026-12").body, ',')[1][3]
+}
+
+// ## Races
+
+pub fn sorted_unique<T: Ordered + Equal + Copy + Owned>(values: [T]) -> List<T> {
+  var in_order = values.sorted()
+  in_order.dedup()
+  in_order
+}
+
+// Runs both at once, with `first` starting `delay` after `second`, or before it if that's negative.
+pub fn stagger<A, B>(delay: Duration, first: fn() -> A, second: concurrent fn() -> B) -> (A, B) {
+  tasks.all(
+    () => {
+      _ = tasks.sleep(max(delay, 0s))
+      first()
+    },
+    () => {
+      _ = tasks.sleep(max(-delay, 0s))
+      second()
+    },
+  )
+}
+
+// The delays from `least` to `most`, `step` apart.
+pub fn delays(least: Duration, most: Duration, step: Duration) -> List<Duration> {
+  List.filled_by((most - least).ms() / step.ms() + 1, i => least + step * i)
+}
+
+// Calls `race` with each delay and a new dock's id, and returns the different outcomes in order. A
+// round trip to the database takes 10 ms, so the delay decides where two requests meet.
+pub fn outcomes_of<T: Ordered + Equal + Copy + Owned>(
+  by: TestClient,
+  rule: Str,
+  delays_to_try: [Duration],
+  race: fn(Duration, Int) -> T,
+) -> List<T> {
+  set_peer("sql", :slow(10ms))
+  sorted_unique(
+    delays_to_try.map(delay => race(delay, try_add_dock(by, 1, "{delay}", rule).int_at("id")))
+  )
 }

@@ -1,7 +1,8 @@
 import tasks
 import server/scenarios { anonymous, set_peer }
 import ./main {
-  add_station, high, low, operator, set_up, sheet_rows, try_add_dock, upload, with_server,
+  add_station, high, low, operator, set_up, sheet_rows, sorted_unique, try_add_dock, upload,
+  with_server,
 }
 
 with scenarios
@@ -86,9 +87,8 @@ test "a sheet that's downloaded during an upload has all of the batch or none of
     )
 
     expect reply.status() == 200
-    var seen = sheets.sorted()
-    seen.dedup()
-    expect seen == ["1 | Bay 1 | A | 0 | 0 | 2678400", "1 | Bay 1 | A | 0.2 | 0.1 | 2678399.7"]
+    expect sorted_unique(sheets)
+      == ["1 | Bay 1 | A | 0 | 0 | 2678400", "1 | Bay 1 | A | 0.2 | 0.1 | 2678399.7"]
   })
 }
 

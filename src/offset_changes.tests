@@ -1,12 +1,11 @@
 // What must never go wrong as offsets change. These tests have no model, and don't know which
 // offset a stamp should get. They only look at what a station and a dashboard are told.
 import json
-import tasks
-import server/scenarios { TestClient, set_peer }
+import server/scenarios { TestClient }
 import ./debounce { Event }
 import ./main {
-  at_seconds, each_second, events_in, high, low, rule_in_seconds, send, set_offset, set_up,
-  try_add_dock, with_server,
+  at_seconds, delays, each_second, events_in, high, low, outcomes_of, rule_in_seconds, send,
+  set_offset, set_up, stagger, with_server,
 }
 
 with scenarios
@@ -98,20 +97,13 @@ test "a higher offset doesn't carry an earlier stamp past a later one" {
 test "a backlog that races a change of offset is saved before that's answered, or is lost" {
   with_server(() => {
     (olga, station) = set_up(rule_in_seconds)
-    set_peer("sql", :slow(10ms))
-
-    // Each dock's two requests are a round trip to the database further apart than the last's.
-    var outcomes = List.filled_by(24, i => {
-      id = try_add_dock(olga, 1, "{i}", rule_in_seconds).int_at("id")
+    outcomes = outcomes_of(olga, rule_in_seconds, delays(-150ms, 80ms, 10ms), (delay, id) => {
       _ = send(station, each_second(0, 9) + each_second(20, 29), id)
-      (receipt, at_change) = tasks.all(
+      (receipt, at_change) = stagger(
+        delay,
+        () => send(station, each_second(10, 19, low), id),
         () => {
-          _ = tasks.sleep(80ms)
-          send(station, each_second(10, 19, low), id)
-        },
-        () => {
-          _ = tasks.sleep(10ms * i)
-          set_offset(olga, (i + 1) % 2 * 1000)
+          set_offset(olga, (id + 1) % 2 * 1000)
           olga.get("/docks/{id}/events")
         },
       )
@@ -120,8 +112,6 @@ test "a backlog that races a change of offset is saved before that's answered, o
       receipt
     })
 
-    outcomes.sort()
-    outcomes.dedup()
     expect outcomes == [(0, 0, 10, 10, 0), (10, 10, 0, 0, 0)]
   })
 }

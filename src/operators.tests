@@ -2,7 +2,7 @@ import tasks
 import server/scenarios { anonymous, as_user, set_peer }
 import ./main {
   add_operator, confirmation, holder_of, issue_key, operator, remove_operator, restart_with_admin,
-  second_operator, set_up, try_login, try_login_as, upload, with_server,
+  second_operator, set_up, stagger, try_login, try_login_as, upload, with_server,
 }
 
 with scenarios
@@ -103,17 +103,12 @@ test "a write that began before the removal isn't saved after it" {
 test "a dashboard key that's issued during the removal doesn't outlast it" {
   with_server(() => {
     (olga, pia) = (operator(), second_operator())
-    lead = 30ms * each(-4..=4)
+    delay = 30ms * each(-4..=4)
     set_peer("sql", :slow(10ms))
-    (issued, removal) = tasks.all(
-      () => {
-        _ = tasks.sleep(max(lead, 0s))
-        olga.post("/dashboard/key", confirmation)
-      },
-      () => {
-        _ = tasks.sleep(max(-lead, 0s))
-        remove_operator(pia, "olga")
-      },
+    (issued, removal) = stagger(
+      delay,
+      () => olga.post("/dashboard/key", confirmation),
+      () => remove_operator(pia, "olga"),
     )
 
     expect removal.status() == 204

@@ -1,11 +1,11 @@
 import sql
 import tasks
 import server/db
-import server/scenarios { anonymous, kill, set_peer, start }
+import server/scenarios { anonymous, kill, start }
 import server/test_db
 import ./main {
-  add_station, at_seconds, docked_seconds, each_second, events_of, high, rule_in_seconds, issue_key,
-  low, set_up, start_of_march, try_add_dock, upload, usual_rule, with_server,
+  add_station, at_seconds, delays, docked_seconds, each_second, events_of, high, issue_key, low,
+  outcomes_of, rule_in_seconds, set_up, stagger, start_of_march, upload, usual_rule, with_server,
 }
 
 with scenarios
@@ -149,24 +149,14 @@ test "a new rule that races an upload comes before it or after it, and neither i
   with_server(() => {
     (olga, station) = set_up()
     slower = usual_rule.replace("200", "300")
-    docks = List.filled_by(40, i => try_add_dock(olga, 1, "{i}").int_at("id"))
-
-    // Each dock's two requests are half a round trip to the database further apart than the last's.
-    set_peer("sql", :slow(10ms))
-    var outcomes = docks.map(id => {
-      lead = 5ms * (id - 16)
-      _ = tasks.all(
-        () => {
-          _ = tasks.sleep(max(lead, 0s))
-          expect olga.put("/docks/{id}/rule", slower).json_at("rule") == slower
-        },
-        () => {
-          _ = tasks.sleep(max(-lead, 0s))
-          expect upload(station, [(0, high), (200, high), (300, high), (400, low)], id)
-              .int_at("accepted")
-            == 4
-        },
+    outcomes = outcomes_of(olga, usual_rule, delays(-70ms, 125ms, 5ms), (delay, id) => {
+      (changed, receipt) = stagger(
+        delay,
+        () => olga.put("/docks/{id}/rule", slower),
+        () => upload(station, [(0, high), (200, high), (300, high), (400, low)], id),
       )
+
+      expect changed.json_at("rule") == slower and receipt.int_at("accepted") == 4
 
       // The last sample began a hold, which goes on only if the rule came first.
       _ = upload(station, [(700, low), (1000, low)], id)
@@ -178,8 +168,6 @@ test "a new rule that races an upload comes before it or after it, and neither i
       )
     })
 
-    outcomes.sort()
-    outcomes.dedup()
     expect outcomes == ["00.200Z 01.000Z", "00.300Z 00.700Z"]
   })
 }
