@@ -1,19 +1,13 @@
 import tasks
-import server/db
-import server/scenarios { Reply, TestClient, anonymous, becomes_true, kill, start, wait }
+import server/scenarios { TestClient, kill, start, wait }
 import server/test_db
-import ./database
 import ./main {
   add_station, delays, docked_seconds, each_second, events_in, events_of, high, issue_key, low,
   operator, outcomes_of, rule_in_seconds, send, set_offset, set_up, sheet_rows, stagger,
-  start_of_march, try_add_dock, upload, with_server,
+  try_add_dock, upload, upload_stamp, with_server,
 }
 
 with scenarios
-
-fn upload_stamp(station: TestClient, stamp: Str, dock_id: Int = 1) -> Reply {
-  station.post("/docks/{dock_id}/samples", "\{\"samples\":[\{\"at\":\"{stamp}\",\"mv\":5000}]}")
-}
 
 // Adds "Bay 2" with one dock, and returns the station's client.
 fn second_station(olga: TestClient) -> TestClient {
@@ -319,110 +313,6 @@ test "a dock saves one era for each offset that it's sent samples under" {
     }
 
     expect saved_eras() == ["0 29", "1000 59"]
-  })
-}
-
-test "a batch from before there were offsets can be resent after one is set" {
-  steps = database.Migrations.steps[..19]
-  inserts: [Sql] = [
-    "insert into station (name) values ('Bay 1')",
-    """
-      insert into dock (station_id, name, high_mv, low_mv, hold_ms, max_gap_ms, last_sample_at)
-      values (1, 'A', 3000, 1000, 2000, 5000, '2026-12-01T00:00:09Z'), (1, 'B', 3000, 1000, 2000, 5000, null)
-      """,
-  ]
-
-  settings: [Str] = ["ADMIN_NAME=olga", "ADMIN_PASSWORD=the first password"]
-  test_db.run(main.main, steps, settings: settings, inserts: inserts, () => {
-    olga = operator()
-    expect olga.get("/stations").int_at("items.0.offset_ms") == 0
-    station = issue_key(olga, 1)
-    set_offset(olga, 60_000)
-    expect send(station, each_second(0, 19)) == (10, 0, 10, 0, 1) and events_of(olga) == "attach 72"
-    expect send(station, each_second(0, 9), dock_id: 2) == (10, 0, 0, 0, 1)
-    expect events_in(olga.get("/docks/2/events")) == "attach 62"
-  })
-}
-
-// Before eras were consecutive, each was a range of stamps. These count in microseconds.
-type Micros = Int where 1 <= it <= 8
-data OldEra { first: Micros, last: Micros } where first <= last
-
-const steps_with_old_eras = 21
-
-test "after an upgrade, a stamp keeps its offset, or gets the next stamp's" (eras: [OldEra; 4]) {
-  set_time_limit(5m)
-  steps = database.Migrations.steps[..steps_with_old_eras]
-  inserts: [Sql] = [
-    "insert into station (name, offset_ms) values ('Bay 1', 9000)",
-    """
-      insert into dock (station_id, name, high_mv, low_mv, hold_ms, max_gap_ms)
-      select 1, n, 3000, 1000, 2000, 5000 from generate_series(1, 10) n
-      """,
-  ]
-
-  settings: [Str] = ["ADMIN_NAME=olga", "ADMIN_PASSWORD=the first password"]
-  test_db.run(main.main, steps, autostart: false, settings: settings, inserts: inserts, () => {
-    // Every dock has the same eras, and each era's offset is its number in seconds.
-    with db.Pool = db.new_pool(), db.Db = test_db.of_scene() {
-      db.transaction(tx => {
-        for i, era in eras {
-          (first, last) = (start_of_march() + 1us * era.first, start_of_march() + 1us * era.last)
-          tx.execute(
-            "insert into past_era select id, {i + 1}, {(i + 1) * 1000}, {first}, {last} from dock"
-          )
-        }
-
-        tx.execute("insert into latest_era select * from past_era where number = 4")
-        tx.execute("delete from past_era where number = 4")
-      })
-    }
-
-    start([])
-    expect becomes_true(1m, () => anonymous().get("/healthz").end is :status(200))
-    olga = operator()
-    station = issue_key(olga, 1)
-    for micros in 0..10 {
-      next = eras.filter(era => era.last >= micros).map(era => max(era.first, micros)).min()
-      oldest = eras.find_where(era => next is some(stamp) and era.first <= stamp <= era.last)
-      offset = if oldest is some(i) { 1s * (i + 1) } else { 9s }
-
-      stamp = start_of_march() + 1us * micros
-      expect upload_stamp(station, "{stamp}", micros + 1).status() == 200
-      expect olga.get("/docks/{micros + 1}").text_at("last_sample_at") == "{stamp + offset}"
-    }
-  })
-}
-
-test "a change of offset from before an upgrade closes nothing, and the next one does" {
-  steps = database.Migrations.steps[..steps_with_old_eras]
-
-  // The dock was sent 0 and 20, and then 30 with its station's new offset.
-  inserts: [Sql] = [
-    "insert into station (name, offset_ms) values ('Bay 1', 1000)",
-    """
-      insert into dock (station_id, name, high_mv, low_mv, hold_ms, max_gap_ms, last_sample_at, resumed_at)
-      values (1, 'A', 3000, 1000, 2000, 5000, '2026-12-01T00:00:31Z', '2026-12-01T00:00:31Z');
-      insert into hole
-      select 1, starts_at::timestamptz, ends_at::timestamptz, 'unknown', null, null,
-        starts_at::timestamptz, 2000, 3000, 1000, 2000, 5000
-      from (values
-        (null, '2026-12-01T00:00:00Z'),
-        ('2026-12-01T00:00:00Z', '2026-12-01T00:00:20Z'),
-        ('2026-12-01T00:00:20Z', '2026-12-01T00:00:31Z')) span (starts_at, ends_at);
-      insert into past_era values (1, 1, 0, '2026-12-01T00:00:00Z', '2026-12-01T00:00:20Z');
-      insert into latest_era values (1, 2, 1000, '2026-12-01T00:00:30Z', '2026-12-01T00:00:30Z')
-      """,
-  ]
-
-  settings: [Str] = ["ADMIN_NAME=olga", "ADMIN_PASSWORD=the first password"]
-  test_db.run(main.main, steps, settings: settings, inserts: inserts, () => {
-    olga = operator()
-    station = issue_key(olga, 1)
-    expect send(station, each_second(1, 19)) == (19, 19, 0, 0, 2)
-    set_offset(olga, 0)
-    expect send(station, each_second(0, 30)) == (0, 0, 31, 9, 0)
-    expect events_of(olga) == "attach 3, unknown 20"
   })
 }
 

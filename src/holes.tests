@@ -1,10 +1,8 @@
-import server/db { Schema }
 import server/scenarios { kill, start }
 import server/test_db
-import ./database
 import ./main {
-  at_seconds, delays, docked_seconds, each_second, events_of, issue_key, middle, operator,
-  outcomes_of, rule_in_seconds, send, set_up, stagger, try_add_dock, upload, week, with_server,
+  at_seconds, delays, docked_seconds, each_second, events_of, middle, outcomes_of, rule_in_seconds,
+  send, set_up, stagger, try_add_dock, upload, week, with_server,
 }
 
 with scenarios
@@ -69,59 +67,6 @@ test "a batch that races a later one is taken, either as new or as late" {
     })
 
     expect outcomes == [(9, 0, 0, 0, 0), (9, 9, 0, 0, 0)]
-  })
-}
-
-test "a dock from before holes were saved never calls its old samples lost" {
-  steps = database.Migrations.steps[..13]
-  inserts: [Sql] = [
-    "insert into station (name) values ('Bay 1')",
-    """
-      insert into dock (station_id, name, high_mv, low_mv, hold_ms, max_gap_ms, last_sample_at)
-      values (1, 'A', 3000, 1000, 2000, 5000, '2026-12-01T00:00:10Z'), (1, 'B', 3000, 1000, 2000, 5000, null)
-      """,
-  ]
-
-  settings: [Str] = ["ADMIN_NAME=olga", "ADMIN_PASSWORD=the first password"]
-  test_db.run(main.main, steps, settings: settings, inserts: inserts, () => {
-    station = issue_key(operator(), 1)
-    expect send(station, each_second(0, 10, middle)) == (0, 0, 11, 0, 0)
-
-    // A gap that begins at its newest sample counts, and so does a first sample that's still to
-    // come.
-    expect send(station, at_seconds([20], middle)) == (1, 0, 0, 0, 0)
-    expect send(station, each_second(0, 20, middle)) == (9, 9, 12, 0, 0)
-    expect send(station, at_seconds([10, 9], middle), dock_id: 2) == (2, 1, 0, 0, 0)
-  })
-}
-
-test "a hole from before late samples were taken stays unfilled, and a later one is filled" {
-  steps = database.Migrations.steps[..15]
-  inserts: [Sql] = [
-    "insert into station (name) values ('Bay 1')",
-    """
-      insert into dock (
-        station_id, name, high_mv, low_mv, hold_ms, max_gap_ms, last_sample_at, high_since, event_count)
-      values (1, 'A', 3000, 1000, 2000, 5000, '2026-12-01T00:00:21Z', '2026-12-01T00:00:20Z', 2);
-      insert into hole values
-        (1, null, '2026-12-01T00:00:00Z'), (1, '2026-12-01T00:00:09Z', '2026-12-01T00:00:20Z');
-      insert into event values
-        (1, 1, default, 'attach', '2026-12-01T00:00:02Z', '0', '0'),
-        (1, 2, default, 'unknown', '2026-12-01T00:00:09Z', '7 s', '0');
-      insert into latest_event values (1, 'unknown', '2026-12-01T00:00:09Z', '7 s', '0')
-      """,
-  ]
-
-  settings: [Str] = ["ADMIN_NAME=olga", "ADMIN_PASSWORD=the first password"]
-  test_db.run(main.main, steps, settings: settings, inserts: inserts, () => {
-    olga = operator()
-    station = issue_key(olga, 1)
-    expect events_of(olga) == "attach 2, unknown 9" and docked_seconds(olga) == "7"
-    expect send(station, each_second(30, 39)) == (10, 0, 0, 0, 1)
-
-    // The hold that was under way at the upgrade runs on.
-    expect send(station, each_second(-5, 39)) == (8, 8, 37, 15, 0)
-    expect events_of(olga) == "attach 2, unknown 9, attach 22" and docked_seconds(olga) == "24"
   })
 }
 

@@ -2,6 +2,7 @@
 // files' scenes start it with these helpers.
 import csv
 import json
+import sql
 import tasks
 import time
 import server/db { Schema }
@@ -9,10 +10,14 @@ import server/scenarios { Reply, TestClient, anonymous, as_user, set_peer, start
 import server/test_db
 import ./debounce { Event, Sample }
 
-pub fn with_server(scene: fn()) {
+// The database has run `steps` and then `inserts`, and the server runs any later steps as it
+// starts.
+pub fn with_database(steps: [db.Step], inserts: [Sql], autostart: Bool, scene: fn()) {
   settings: [Str] = ["ADMIN_NAME=olga", "ADMIN_PASSWORD=the first password"]
-  test_db.run(main, database.Migrations.steps, settings: settings, scene)
+  test_db.run(main, steps, autostart: autostart, settings: settings, inserts: inserts, scene)
 }
+
+pub fn with_server(scene: fn()) { with_database(database.Migrations.steps, [], true, scene) }
 
 pub fn try_login(password: Str) -> Reply {
   anonymous().post("/login", `{"name":"olga","password":"` + password + `"}`)
@@ -89,6 +94,11 @@ pub fn start_of_march() -> Moment {
 pub fn upload(station: TestClient, readings: [(Int, Int)], dock_id: Int = 1) -> Reply {
   samples = readings.map(((ms, mv)) => Sample { at: start_of_march() + Duration.from_ms(ms), mv })
   station.post("/docks/{dock_id}/samples", json.object().put("samples", samples).finish())
+}
+
+// Uploads one sample, with its time written just as given.
+pub fn upload_stamp(station: TestClient, stamp: Str, dock_id: Int = 1) -> Reply {
+  station.post("/docks/{dock_id}/samples", "\{\"samples\":[\{\"at\":\"{stamp}\",\"mv\":5000}]}")
 }
 
 // A month's sheet without its header, as lines of cells that are joined by " | ".
