@@ -1,10 +1,10 @@
-import tasks
+// Which offset a stamp gets. src/closed_past.tests has what a change of offset closes.
 import server/scenarios { TestClient, kill, start, wait }
 import server/test_db
 import ./main {
-  add_station, delays, docked_seconds, each_second, events_in, events_of, high, issue_key, low,
-  operator, outcomes_of, rule_in_seconds, send, set_offset, set_up, sheet_rows, stagger,
-  try_add_dock, upload, upload_stamp, with_server,
+  add_station, all_shown, docked_seconds, each_second, events_in, events_of, high, issue_key, low,
+  minute_ms, operator, rule_in_seconds, send, set_offset, set_up, sheet_rows, try_add_dock, upload,
+  upload_stamp, with_server,
 }
 
 with scenarios
@@ -15,13 +15,6 @@ fn second_station(olga: TestClient) -> TestClient {
   issue_key(olga, 2)
 }
 
-// All that a dashboard can see of the first dock.
-fn all_shown(viewer: TestClient) -> List<Text> {
-  paths: [Str] = ["/docks/1", "/docks/1/events", "/dock-time/2026-11", "/dock-time/2026-12"]
-  paths.map(path => viewer.get(path).body)
-}
-
-const minute_ms = 60_000
 const scene_start_ms = 9 * 60 * minute_ms
 
 test "an offset applies to a dock that's added later, and to no other station's" {
@@ -104,89 +97,6 @@ test "lowering the offset costs the samples that are then no newer" {
   })
 }
 
-test "a late batch is corrected too, and is lost if the offset has changed since its gap" {
-  with_server(() => {
-    (olga, station) = set_up(rule_in_seconds)
-    set_offset(olga, 30_000)
-    _ = send(station, each_second(0, 59))
-    _ = send(station, each_second(120, 179))
-    offset_ms = each(30_000, 0, 600_000)
-    set_offset(olga, offset_ms)
-    before = all_shown(olga)
-    receipt = send(station, each_second(60, 119))
-    if offset_ms == 30_000 {
-      expect receipt == (60, 60, 0, 0, -2) and olga.get("/docks/1").int_at("revision") == 1
-      expect events_of(olga) == "attach 32" and docked_seconds(olga) == "177"
-    } else {
-      expect receipt == (0, 0, 60, 60, 0) and all_shown(olga) == before
-    }
-  })
-}
-
-test "setting a fast clock right leaves an old gap unknown" {
-  with_server(() => {
-    (olga, station) = set_up(rule_in_seconds)
-    set_offset(olga, -60 * minute_ms)
-    _ = send(station, each_second(3600, 4199))
-    _ = send(station, each_second(4800, 7200))
-    set_offset(olga, 0)
-    expect send(station, each_second(3601, 7299, low)) == (99, 0, 3600, 600, 2)
-    expect events_of(olga) == "attach 2, unknown 599, attach 1202, unknown 3600, detach 7203"
-    expect sheet_rows(olga, "2026-12")[0].starts_with("1 | Bay 1 | A | 2995 | 96 | ")
-    expect olga.get("/docks/1").int_at("revision") == 0
-    expect send(station, each_second(3601, 7299, low)) == (0, 0, 3699, 600, 0)
-  })
-}
-
-test "lowering the offset doesn't put live samples in an old gap" {
-  with_server(() => {
-    (olga, station) = set_up(rule_in_seconds)
-    _ = send(station, each_second(0, 59))
-    _ = send(station, each_second(120, 239))
-    set_offset(olga, -3 * minute_ms)
-    expect send(station, each_second(240, 299, low)) == (0, 0, 60, 60, 0)
-    expect send(station, each_second(300, 429, low)) == (10, 0, 120, 0, 1)
-    expect events_of(olga) == "attach 2, unknown 59, attach 122, detach 242"
-    expect sheet_rows(olga, "2026-12")[0].starts_with("1 | Bay 1 | A | 177 | 7 | ")
-  })
-}
-
-test "a change of offset closes the gaps before the newest sample, and not the one after it" {
-  with_server(() => {
-    (olga, station) = set_up(rule_in_seconds)
-    _ = send(station, each_second(0, 59))
-    _ = send(station, each_second(120, 179))
-    set_offset(olga, 1000)
-    expect send(station, each_second(240, 299)) == (60, 0, 0, 0, 2)
-    expect send(station, each_second(60, 119)) == (0, 0, 60, 60, 0)
-    expect send(station, each_second(180, 239)) == (60, 60, 0, 0, -2)
-    expect events_of(olga) == "attach 2, unknown 59, attach 122" and docked_seconds(olga) == "235"
-  })
-}
-
-test "only a change of its own station's offset closes a dock's past, and nothing reopens it" {
-  with_server(() => {
-    (olga, station) = set_up(rule_in_seconds)
-    _ = try_add_dock(olga, 1, "B", rule_in_seconds)
-    set_offset(olga, 30_000)
-    for dock_id in [1, 2] {
-      _ = send(station, each_second(0, 59), dock_id)
-      _ = send(station, each_second(120, 179), dock_id)
-    }
-
-    set_offset(olga, 30_000)
-    set_offset(olga, 1000, add_station(olga, "Bay 2"))
-    expect send(station, each_second(60, 119)) == (60, 60, 0, 0, -2)
-
-    set_offset(olga, 31_000)
-    set_offset(olga, 30_000)
-    kill()
-    start([])
-    expect send(station, each_second(60, 119), dock_id: 2) == (0, 0, 60, 60, 0)
-    expect sheet_rows(olga, "2026-12")[1].starts_with("2 | Bay 1 | B | 114 | ")
-  })
-}
-
 test "a backlog between two offsets takes that of the stamps after it" {
   with_server(() => {
     (olga, station) = set_up(rule_in_seconds)
@@ -199,21 +109,6 @@ test "a backlog between two offsets takes that of the stamps after it" {
     expect send(station, each_second(30, 39)) == (10, 10, 0, 0, 0)
     expect events_of(olga) == "attach 2, unknown 9, attach 82, unknown 89, attach 152"
     expect docked_seconds(olga) == "31" and olga.get("/docks/1").int_at("revision") == 1
-  })
-}
-
-test "a backlog from before the first stamp is lost after a change, unless the dock is newer" {
-  with_server(() => {
-    (olga, station) = set_up(rule_in_seconds)
-    _ = send(station, each_second(600, 1199))
-    set_offset(olga, 10 * minute_ms)
-    expect send(station, each_second(0, 599)) == (0, 0, 600, 600, 0)
-    expect events_of(olga) == "attach 602"
-
-    _ = try_add_dock(olga, 1, "B", rule_in_seconds)
-    _ = send(station, each_second(60, 119), dock_id: 2)
-    expect send(station, each_second(0, 59), dock_id: 2) == (60, 60, 0, 0, 0)
-    expect events_in(olga.get("/docks/2/events")) == "attach 602"
   })
 }
 
@@ -313,32 +208,6 @@ test "a dock saves one era for each offset that it's sent samples under" {
     }
 
     expect saved_eras() == ["0 29", "1000 59"]
-  })
-}
-
-test "copies of a batch that race a new offset count once, under one offset or the other" {
-  with_server(() => {
-    (olga, station) = set_up(rule_in_seconds)
-    is_first_batch = each(true, false)
-    outcomes = outcomes_of(olga, rule_in_seconds, delays(-120ms, 100ms, 20ms), (delay, id) => {
-      set_offset(olga, 0)
-      if not is_first_batch { _ = send(station, each_second(-1, -1), id) }
-
-      // The later copies start while the first is still being saved.
-      (receipts, _) = stagger(
-        delay,
-        () => tasks.map_index(4, n => {
-          _ = tasks.sleep(20ms * n)
-          send(station, each_second(0, 9), id)
-        }),
-        () => set_offset(olga, 60_000),
-      )
-
-      expect receipts.map(receipt => receipt.0).sorted() == [0, 0, 0, 10]
-      olga.get("/docks/{id}").text_at("last_sample_at")
-    })
-
-    expect outcomes == ["2026-12-01T00:00:09.000Z", "2026-12-01T00:01:09.000Z"]
   })
 }
 

@@ -108,6 +108,7 @@ pub fn sheet_rows(viewer: TestClient, month: Str) -> List<Text> {
 
 // Some tests count in seconds from the start of December, with a rule to match.
 pub const rule_in_seconds: Str = `{"high_mv":3000,"low_mv":1000,"hold_ms":2000,"max_gap_ms":5000}`
+pub const minute_ms = 60_000
 pub const week = 7 * 86_400
 const december_ms = -90 * 24 * 3_600_000
 
@@ -146,6 +147,12 @@ pub fn events_of(viewer: TestClient) -> Text { events_in(viewer.get("/docks/1/ev
 
 pub fn docked_seconds(viewer: TestClient) -> Text {
   csv.rows(viewer.get("/dock-time/2026-12").body, ',')[1][3]
+}
+
+// All that a dashboard can see of the first dock.
+pub fn all_shown(viewer: TestClient) -> List<Text> {
+  paths: [Str] = ["/docks/1", "/docks/1/events", "/dock-time/2026-11", "/dock-time/2026-12"]
+  paths.map(path => viewer.get(path).body)
 }
 
 // ## Races
