@@ -51,7 +51,7 @@ test "with no hold time, one sample can end a gap and attach" {
     == "detach 0, unknown 0, attach 9000"
 }
 
-test "a sample that's late, or has the newest one's time, is ignored" {
+test "a sample that's no newer than the newest isn't read" {
   expect events_of([(100, high), (100, low), (50, low), (300, high)]) == "attach 300"
 }
 

@@ -155,6 +155,10 @@ pub fn all_shown(viewer: TestClient) -> List<Text> {
   paths.map(path => viewer.get(path).body)
 }
 
+pub fn saved_kinds() -> Text {
+  test_db.rows("select kind from event order by number").map(row => row[0] else "null").join(" ")
+}
+
 // ## Races
 
 pub fn sorted_unique<T: Ordered + Equal + Copy + Owned>(values: [T]) -> List<T> {

@@ -4,15 +4,11 @@ import server/db
 import server/scenarios { anonymous, kill, start }
 import server/test_db
 import ./main {
-  add_station, at_seconds, delays, docked_seconds, each_second, events_of, high, issue_key, low,
-  outcomes_of, rule_in_seconds, set_up, stagger, start_of_march, upload, usual_rule, with_server,
+  add_station, delays, docked_seconds, each_second, events_of, high, issue_key, low, outcomes_of,
+  rule_in_seconds, saved_kinds, set_up, stagger, start_of_march, upload, usual_rule, with_server,
 }
 
 with scenarios
-
-fn saved_kinds() -> Text {
-  test_db.rows("select kind from event order by number").map(row => row[0] else "null").join(" ")
-}
 
 fn saved_hole_count() -> Int { test_db.rows("select ends_at from hole").size }
 
@@ -44,16 +40,6 @@ test "a resent batch adds no events, even after later ones" {
     expect upload(station, first).int_at("new_events") == 0
     expect upload(station, []).int_at("accepted") == 0
     expect saved_kinds() == "attach detach"
-  })
-}
-
-test "a batch that comes late fills its hole" {
-  with_server(() => {
-    (olga, station) = set_up()
-    _ = upload(station, [(0, high), (200, high)])
-    _ = upload(station, [(1000, high)])
-    expect upload(station, [(400, high), (800, high)]).int_at("late") == 2
-    expect saved_kinds() == "attach" and olga.get("/docks/1").text_at("state") == "attached"
   })
 }
 
@@ -94,20 +80,6 @@ test "a clock step inside a batch costs only the samples that aren't newer" {
     expect events_of(olga) == "attach 2" and docked_seconds(olga) == "3"
     expect upload(station, batch).body
       == `{"accepted":0,"late":0,"ignored":8,"lost":0,"new_events":0}`
-  })
-}
-
-test "a batch isn't sorted, and a bad time among ignored samples still refuses it whole" {
-  with_server(() => {
-    (olga, station) = set_up(rule_in_seconds)
-    expect upload(station, at_seconds([0, 1, 2, 20, 10, 21, 22])).body
-      == `{"accepted":7,"late":1,"ignored":0,"lost":0,"new_events":3}`
-    expect events_of(olga) == "attach 2, unknown 2, attach 22"
-
-    in_1969 = -57 * 365 * 86_400
-    refused = upload(station, at_seconds([23, in_1969, 24]))
-    expect refused.status() == 400 and refused.text_at("code") == "bad_clock"
-    expect olga.get("/docks/1").text_at("last_sample_at") == "2026-12-01T00:00:22.000Z"
   })
 }
 

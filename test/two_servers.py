@@ -139,7 +139,7 @@ def backup_running():
         assert psql.poll() is None
 
 
-def send_in_time(dock, key, seconds):
+def send_with_deadline(dock, key, seconds):
     """Sends the samples in the largest batches, which each have 10 s, and returns the receipts."""
     receipts = []
     for first in range(0, len(seconds), MAX_SAMPLES):
@@ -154,10 +154,10 @@ def send_in_time(dock, key, seconds):
 def check_closing_most_gaps(operator):
     for later_events in (0, 50_000):
         dock, key = add_dock(operator, f"patchy before {later_events}", hold_ms=0, max_gap_ms=1000)
-        send_in_time(dock, key, range(0, 20_001 + later_events, 2))
+        send_with_deadline(dock, key, range(0, 20_001 + later_events, 2))
         assert json_of("GET", f"/docks/{dock}", operator)["event_count"] == 20_001 + later_events
 
-        assert send_in_time(dock, key, range(1, 20_000, 2)) == [(10_000, 10_000, 0, 0, -20_000)]
+        assert send_with_deadline(dock, key, range(1, 20_000, 2)) == [(10_000, 10_000, 0, 0, -20_000)]
         assert kinds_of(operator, dock) == ["attach"] + ["unknown", "attach"] * (later_events // 2)
         assert json_of("GET", f"/docks/{dock}/events", operator)["items"][0]["at"] == "2024-02-01T00:00:00.000Z"
         assert seconds_of(operator, dock, "2024-02") == ("20000", "0")
@@ -165,11 +165,11 @@ def check_closing_most_gaps(operator):
 
 def check_backlog_during_backup(operator):
     dock, key = add_dock(operator, "backed up", hold_ms=2000, max_gap_ms=5000)
-    send_in_time(dock, key, [second for second in range(80_003) if second % 8 < 3])
+    send_with_deadline(dock, key, [second for second in range(80_003) if second % 8 < 3])
     assert json_of("GET", f"/docks/{dock}", operator)["event_count"] == 20_001
 
     with backup_running():
-        receipts = send_in_time(dock, key, [second for second in range(80_000) if second % 8 >= 3])
+        receipts = send_with_deadline(dock, key, [second for second in range(80_000) if second % 8 >= 3])
     assert receipts == [(10_000, 10_000, 0, 0, -4000)] * 5
 
     page = json_of("GET", f"/docks/{dock}/events", operator)
@@ -186,13 +186,13 @@ def check_any_backlog_during_backup(operator):
     live = [-10_001, *range(0, 20_001, 2)]
     for n, backlogs in enumerate(itertools.permutations([range(-10_000, 0), range(1, 20_000, 2)])):
         dock, key = add_dock(operator, f"any backlog {n}", hold_ms=0, max_gap_ms=1000)
-        send_in_time(dock, key, live)
+        send_with_deadline(dock, key, live)
         sent = list(live)
         with backup_running():
             for backlog in backlogs:
-                assert send_in_time(dock, key, backlog)[0][:4] == (10_000, 10_000, 0, 0)
+                assert send_with_deadline(dock, key, backlog)[0][:4] == (10_000, 10_000, 0, 0)
                 sent += backlog
-                for accepted, _, _, lost, new_events in send_in_time(dock, key, sent):
+                for accepted, _, _, lost, new_events in send_with_deadline(dock, key, sent):
                     assert (accepted, lost, new_events) == (0, 0, 0)
 
         assert kinds_of(operator, dock) == ["attach"]

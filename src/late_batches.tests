@@ -1,9 +1,12 @@
+// Batches that arrive after later ones, through the server. src/late.tests and src/refill.tests try
+// the same rules with no database.
 import tasks
 import server/scenarios { TestClient, kill, set_peer, start, wait }
 import server/test_db
 import ./main {
-  at_seconds, docked_seconds, each_second, events_in, events_of, low, rule_in_seconds, send, set_up,
-  sheet_rows, sorted_unique, upload, with_server,
+  at_seconds, delays, docked_seconds, each_second, events_in, events_of, high, low, middle,
+  outcomes_of, rule_in_seconds, saved_kinds, send, set_up, sheet_rows, sorted_unique, stagger,
+  try_add_dock, upload, week, with_server,
 }
 
 with scenarios
@@ -18,6 +21,18 @@ fn set_up_gapped() -> (TestClient, TestClient) {
 }
 
 fn revision_of(viewer: TestClient) -> Int { viewer.get("/docks/1").int_at("revision") }
+
+// ## Filling gaps
+
+test "a batch that comes late fills its hole" {
+  with_server(() => {
+    (olga, station) = set_up()
+    _ = upload(station, [(0, high), (200, high)])
+    _ = upload(station, [(1000, high)])
+    expect upload(station, [(400, high), (800, high)]).int_at("late") == 2
+    expect saved_kinds() == "attach" and olga.get("/docks/1").text_at("state") == "attached"
+  })
+}
 
 test "a backlog fills its gap, once" {
   with_server(() => {
@@ -114,6 +129,20 @@ test "a late sample may be exactly 7 days older than the newest" {
   })
 }
 
+test "a batch isn't sorted, and a bad time among ignored samples still refuses it whole" {
+  with_server(() => {
+    (olga, station) = set_up(rule_in_seconds)
+    expect upload(station, at_seconds([0, 1, 2, 20, 10, 21, 22])).body
+      == `{"accepted":7,"late":1,"ignored":0,"lost":0,"new_events":3}`
+    expect events_of(olga) == "attach 2, unknown 2, attach 22"
+
+    in_1969 = -57 * 365 * 86_400
+    refused = upload(station, at_seconds([23, in_1969, 24]))
+    expect refused.status() == 400 and refused.text_at("code") == "bad_clock"
+    expect olga.get("/docks/1").text_at("last_sample_at") == "2026-12-01T00:00:22.000Z"
+  })
+}
+
 test "a batch that fills its own gap isn't a revision" {
   with_server(() => {
     (olga, station) = set_up(rule_in_seconds)
@@ -125,6 +154,73 @@ test "a batch that fills its own gap isn't a revision" {
     // This one takes away two events that it has just added.
     expect send(station, each_second(30, 32) + each_second(23, 29)) == (10, 7, 0, 0, 0)
     expect events_of(olga) == "attach 2, unknown 2, attach 22" and revision_of(olga) == 0
+  })
+}
+
+// ## Lost samples
+
+// After this, no sample from the first hour is taken.
+fn a_week_later() -> List<(Int, Int)> { at_seconds([week + 3600], middle) }
+
+test "a batch that's too late is reported lost and changes nothing, and a resent one isn't lost" {
+  with_server(() => {
+    (olga, station) = set_up(rule_in_seconds)
+    expect send(station, each_second(0, 59)) == (60, 0, 0, 0, 1)
+    expect send(station, each_second(120, 179) + a_week_later()) == (61, 0, 0, 0, 3)
+    expect send(station, each_second(60, 119)) == (0, 0, 60, 60, 0)
+    expect send(station, each_second(0, 59)) == (0, 0, 60, 0, 0)
+    expect send(station, at_seconds([59, 60, 119, 120, 121, week + 3601])) == (1, 0, 5, 2, 0)
+    expect events_of(olga) == "attach 2, unknown 59, attach 122, unknown 179"
+    expect docked_seconds(olga) == "114"
+  })
+}
+
+test "a gap that gave no event counts, and stays as it was judged whatever the rule becomes" {
+  with_server(() => {
+    (olga, station) = set_up(rule_in_seconds)
+    expect send(station, at_seconds([10, 30, 35], middle) + a_week_later()) == (4, 0, 0, 0, 0)
+    older = at_seconds([9, 10, 20, 30, 32], middle)
+    expect send(station, older) == (0, 0, 5, 2, 0)
+
+    for max_gap_ms in ["60000", "1000"] {
+      expect olga.put("/docks/1/rule", rule_in_seconds.replace("5000", max_gap_ms)).status() == 200
+      expect send(station, older) == (0, 0, 5, 2, 0)
+    }
+
+    kill()
+    start([])
+    expect send(station, older) == (0, 0, 5, 2, 0)
+  })
+}
+
+test "a lost sample counts each time that it's given, and only in its own dock's holes" {
+  with_server(() => {
+    (olga, station) = set_up(rule_in_seconds)
+    _ = try_add_dock(olga, 1, "B", rule_in_seconds)
+    expect send(station, at_seconds([5, 20, week + 20, 10, 10, 4, 4], middle)) == (3, 0, 4, 4, 0)
+    expect send(station, at_seconds([0, 5, 10, 15, 20, 4, 10], middle), dock_id: 2)
+      == (5, 0, 2, 0, 0)
+  })
+}
+
+// ## Races
+
+test "a batch that races a later one is taken, either as new or as late" {
+  with_server(() => {
+    (olga, station) = set_up(rule_in_seconds)
+    outcomes = outcomes_of(olga, rule_in_seconds, delays(-45ms, 50ms, 5ms), (delay, id) => {
+      _ = send(station, at_seconds([0], middle), id)
+      (earlier, later) = stagger(
+        delay,
+        () => send(station, each_second(1, 9, middle), id),
+        () => send(station, at_seconds([10], middle), id),
+      )
+
+      expect later == (1, 0, 0, 0, 0)
+      earlier
+    })
+
+    expect outcomes == [(9, 0, 0, 0, 0), (9, 9, 0, 0, 0)]
   })
 }
 
@@ -176,6 +272,8 @@ test "a dashboard that asks during a correction sees all of it or none of it" {
   })
 }
 
+// ## What's saved
+
 // How many holes, parts of openings and revisions are saved.
 fn row_counts() -> Text {
   test_db.rows(
@@ -219,5 +317,21 @@ test "a steady dock takes no more space, even if each backlog follows the next b
     _ = send(station, each_second(110, 500))
     expect row_counts() == "1 1 1" and revision_of(olga) == 5
     expect olga.get("/docks/1/events?after=3&revision=2").int_at("kept") == 1
+  })
+}
+
+fn saved_openings() -> List<Text> {
+  test_db.rows("select array_to_string(voltages, ' ') from opening order by first_at")
+    .map(row => row[0] else "null")
+}
+
+test "an opening is saved a batch at a time, and a new rule ends it" {
+  with_server(() => {
+    (olga, station) = set_up(rule_in_seconds.replace("2000", "60000"))
+    _ = upload(station, each_second(0, 2, 4000))
+    _ = upload(station, each_second(2, 3, 4001))
+    _ = olga.put("/docks/1/rule", rule_in_seconds)
+    _ = upload(station, each_second(4, 9, 4002))
+    expect saved_openings() == ["4000 4000", "4001"]
   })
 }
