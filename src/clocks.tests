@@ -3,8 +3,8 @@ import server/scenarios { TestClient, kill, start, wait }
 import server/test_db
 import ./main {
   add_station, all_shown, docked_seconds, each_second, events_in, events_of, high, issue_key, low,
-  minute_ms, operator, rule_in_seconds, send, set_offset, set_up, sheet_rows, try_add_dock, upload,
-  upload_stamp, with_server,
+  minute_ms, operator, rule_in_seconds, scene_start_ms, send, set_offset, set_up, sheet_rows,
+  try_add_dock, upload, upload_stamp, with_server,
 }
 
 with scenarios
@@ -14,8 +14,6 @@ fn second_station(olga: TestClient) -> TestClient {
   expect try_add_dock(olga, add_station(olga, "Bay 2"), "A", rule_in_seconds).int_at("id") == 2
   issue_key(olga, 2)
 }
-
-const scene_start_ms = 9 * 60 * minute_ms
 
 test "an offset applies to a dock that's added later, and to no other station's" {
   with_server(() => {

@@ -109,6 +109,40 @@ test "lowering the offset doesn't put live samples in an old gap" {
   })
 }
 
+test "one batch can have lost, ignored, late and new samples, on both sides of a change" {
+  with_server(() => {
+    (olga, station) = set_up(rule_in_seconds)
+    _ = send(station, each_second(0, 9))
+    _ = send(station, each_second(20, 29))
+    set_offset(olga, 1000)
+    _ = send(station, each_second(40, 49))
+    expect send(station, each_second(10, 59)) == (20, 10, 30, 10, -2)
+    expect events_of(olga) == "attach 2, unknown 9, attach 22" and docked_seconds(olga) == "45"
+    expect olga.get("/docks/1/events?after=5&revision=0").body
+      == `{"items":[],"has_more":false,"revision":1,"kept":3}`
+    expect send(station, each_second(10, 59)) == (0, 0, 50, 10, 0)
+  })
+}
+
+test "each of a station's docks is closed up to its own newest sample" {
+  with_server(() => {
+    (olga, station) = set_up(rule_in_seconds)
+    a = 1
+    b = try_add_dock(olga, 1, "B", rule_in_seconds).int_at("id")
+    c = try_add_dock(olga, 1, "C", rule_in_seconds).int_at("id")
+    _ = send(station, each_second(0, 9), a)
+    _ = send(station, each_second(100, 109), a)
+    _ = send(station, each_second(0, 9), b)
+    set_offset(olga, 1000)
+    for id in [b, c] { _ = send(station, each_second(100, 109), id) }
+
+    expect send(station, each_second(10, 99), a) == (0, 0, 90, 90, 0)
+    expect send(station, each_second(10, 99), b) == (90, 90, 0, 0, -2)
+    expect send(station, each_second(10, 99), c) == (90, 90, 0, 0, 0)
+    expect [a, b, c].map(id => docked_seconds(olga, id)) == ["14", "108", "97"]
+  })
+}
+
 // ## What must never go wrong
 // These tests have no model, and don't know which offset a stamp should get. They only look at what
 // a station and a dashboard are told.

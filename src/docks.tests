@@ -1,5 +1,8 @@
 import server/scenarios { anonymous, wait }
-import ./main { add_station, high, operator, set_up, try_add_dock, upload, usual_rule, with_server }
+import ./main {
+  add_station, high, minute_ms, operator, rule_in_seconds, scene_start_ms, send, set_up,
+  try_add_dock, upload, usual_rule, with_server,
+}
 
 with scenarios
 
@@ -73,5 +76,17 @@ test "a quiet dock is shown as silent, and the samples that its station kept sti
     _ = upload(station, List.filled_by(720, i => (nine + 500 + i * 500, high)))
     expect olga.get("/docks/1").json_at("is_silent") == "false"
     expect olga.get("/docks/1").int_at("event_count") == 1
+  })
+}
+
+test "a dock is silent once its allowed interval and 5 more minutes have passed" {
+  with_server(() => {
+    ten_minutes = rule_in_seconds.replace("5000", "600000")
+    (olga, station) = set_up(ten_minutes)
+    _ = try_add_dock(olga, 1, "B", ten_minutes)
+    for (id, minutes_ago, is_silent) in [(1, 14, "false"), (2, 16, "true")] {
+      _ = send(station, [(scene_start_ms - minutes_ago * minute_ms, high)], id)
+      expect olga.get("/docks/{id}").json_at("is_silent") == is_silent
+    }
   })
 }

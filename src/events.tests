@@ -1,5 +1,8 @@
 import server/scenarios { anonymous }
-import ./main { high, low, set_up, try_add_dock, upload, with_server }
+import ./main {
+  each_second, events_in, high, low, rule_in_seconds, send, set_up, try_add_dock, upload,
+  with_server,
+}
 
 with scenarios
 
@@ -35,6 +38,26 @@ test "a station's docks each have their own state and events" {
       listed = olga.get("/docks/{id}/events")
       expect listed.int_at("items.size") == 1 and listed.text_at("items.0.kind") == kind
       expect listed.int_at("items.0.number") == 1
+    }
+  })
+}
+
+test "a page has at most 1,000 events" {
+  with_server(() => {
+    (olga, station) = set_up(rule_in_seconds.replace("2000", "0"))
+    var batch = each_second(0, 1000)
+    for second in 1..1000 by 2 { batch[second].1 = low }
+    expect send(station, batch) == (1001, 0, 0, 0, 1001)
+
+    first = olga.get("/docks/1/events")
+    expect first.int_at("items.size") == 1000 and first.json_at("has_more") == "true"
+    last = olga.get("/docks/1/events?after=1000")
+    expect events_in(last) == "attach 1000" and last.int_at("items.0.number") == 1001
+    expect last.json_at("has_more") == "false"
+    beyond = olga.get("/docks/1/events?after=2000")
+    expect beyond.int_at("items.size") == 0 and beyond.int_at("kept") == 2000
+    for limit in [0, 1001] {
+      expect olga.get("/docks/1/events?limit={limit}").status() == 400
     }
   })
 }

@@ -90,6 +90,9 @@ pub fn start_of_march() -> Moment {
   time.parse("2027-03-01T00:00:00Z") else panic("that's a time")
 }
 
+pub const minute_ms = 60_000
+pub const scene_start_ms = 9 * 60 * minute_ms
+
 // Each reading is a time and a voltage.
 pub fn upload(station: TestClient, readings: [(Int, Int)], dock_id: Int = 1) -> Reply {
   samples = readings.map(((ms, mv)) => Sample { at: start_of_march() + Duration.from_ms(ms), mv })
@@ -108,7 +111,6 @@ pub fn sheet_rows(viewer: TestClient, month: Str) -> List<Text> {
 
 // Some tests count in seconds from the start of December, with a rule to match.
 pub const rule_in_seconds: Str = `{"high_mv":3000,"low_mv":1000,"hold_ms":2000,"max_gap_ms":5000}`
-pub const minute_ms = 60_000
 pub const week = 7 * 86_400
 const december_ms = -90 * 24 * 3_600_000
 
@@ -120,13 +122,8 @@ pub fn each_second(first: Int, last: Int, mv: Int = high) -> List<(Int, Int)> {
   at_seconds(List.filled_by(last - first + 1, i => first + i), mv)
 }
 
-// Returns the receipt as (accepted, late, ignored, lost, new_events).
-pub fn send(
-  station: TestClient,
-  readings: [(Int, Int)],
-  dock_id: Int = 1,
-) -> (Int, Int, Int, Int, Int) {
-  reply = upload(station, readings, dock_id)
+// Returns (accepted, late, ignored, lost, new_events).
+pub fn receipt_in(reply: Reply) -> (Int, Int, Int, Int, Int) {
   expect reply.status() == 200
   (
     reply.int_at("accepted"),
@@ -137,6 +134,14 @@ pub fn send(
   )
 }
 
+pub fn send(
+  station: TestClient,
+  readings: [(Int, Int)],
+  dock_id: Int = 1,
+) -> (Int, Int, Int, Int, Int) {
+  receipt_in(upload(station, readings, dock_id))
+}
+
 pub fn events_in(reply: Reply) -> Text {
   start_time = start_of_march() + Duration.from_ms(december_ms)
   events = json.decode<List<Event>>(reply.json_at("items"))
@@ -145,8 +150,9 @@ pub fn events_in(reply: Reply) -> Text {
 
 pub fn events_of(viewer: TestClient) -> Text { events_in(viewer.get("/docks/1/events")) }
 
-pub fn docked_seconds(viewer: TestClient) -> Text {
-  csv.rows(viewer.get("/dock-time/2026-12").body, ',')[1][3]
+pub fn docked_seconds(viewer: TestClient, dock_id: Int = 1) -> Text {
+  rows = csv.rows(viewer.get("/dock-time/2026-12").body, ',')
+  (rows.first_where(cells => cells[0] == "{dock_id}") else panic("every dock has a row"))[3]
 }
 
 // All that a dashboard can see of the first dock.

@@ -1,5 +1,8 @@
 import server/scenarios { anonymous, kill, start }
-import ./main { confirmation, holder_of, operator, set_offset, set_up, try_login, with_server }
+import ./main {
+  confirmation, holder_of, operator, rule_in_seconds, set_offset, set_up, try_add_dock, try_login,
+  with_server,
+}
 
 with scenarios
 
@@ -52,5 +55,38 @@ test "only an operator sets an offset, which is a whole number of up to a day ei
 
     expect olga.put("/stations/2/clock", `{"offset_ms":1}`).status() == 404
     expect olga.get("/stations").int_at("items.0.offset_ms") == 2000
+  })
+}
+
+test "stations and docks are listed by id, a page at a time" {
+  with_server(() => {
+    olga = operator()
+    for name in ["C", "B", "A"] {
+      _ = try_add_dock(olga, main.add_station(olga, name), name, rule_in_seconds)
+    }
+
+    for path in ["/stations", "/docks"] {
+      first = olga.get("{path}?limit=2")
+      expect first.int_at("items.size") == 2
+      expect first.int_at("items.0.id") == 1 and first.int_at("items.1.id") == 2
+
+      last = olga.get("{path}?limit=2&after={first.text_at("next").percent_encode()}")
+      expect last.int_at("items.size") == 1 and last.int_at("items.0.id") == 3
+      expect not last.body.contains("next")
+      for bad in ["limit=0", "limit=501", "after=x"] {
+        expect olga.get("{path}?{bad}").status() == 400
+      }
+    }
+  })
+}
+
+test "a station's or a dock's name may have 100 characters, however many bytes they take" {
+  with_server(() => {
+    (olga, _) = set_up()
+    for (length, status) in [(100, 201), (101, 400)] {
+      name = "é".repeat(length)
+      expect olga.post("/stations", json.object().put("name", name).finish()).status() == status
+      expect try_add_dock(olga, 1, name, rule_in_seconds).status() == status
+    }
   })
 }

@@ -4,7 +4,8 @@ import server/scenarios { anonymous, kill, start }
 import server/test_db
 import ./main {
   add_station, delays, docked_seconds, each_second, events_of, high, issue_key, low, outcomes_of,
-  rule_in_seconds, saved_kinds, set_up, stagger, start_of_march, upload, usual_rule, with_server,
+  receipt_in, rule_in_seconds, saved_kinds, set_up, stagger, start_of_march, upload, upload_stamp,
+  usual_rule, with_server,
 }
 
 with scenarios
@@ -93,6 +94,28 @@ test "a sample's time may be from the start of 1970 to exactly 5 minutes ahead" 
     [Sample { at: each(earliest - 1us, latest + 1us), mv: high }],
     now,
   ) fails error.Error { status: 400, .. }
+}
+
+test "a stamp needs a zone, and counts to the microsecond" {
+  with_server(() => {
+    (_, station) = set_up(rule_in_seconds)
+    expect receipt_in(upload_stamp(station, "2026-12-01T00:00:00Z")) == (1, 0, 0, 0, 0)
+    for same in ["2026-12-01T01:00:00+01:00", "2026-12-01T00:00:00.000000900Z"] {
+      expect receipt_in(upload_stamp(station, same)) == (0, 0, 1, 0, 0)
+    }
+
+    expect receipt_in(upload_stamp(station, "2026-12-01T00:00:00.000001Z")) == (1, 0, 0, 0, 0)
+    expect upload_stamp(station, "2026-12-01T00:00:01").status() == 400
+  })
+}
+
+test "a batch may be exactly 1 MiB, and no more" {
+  with_server(() => {
+    (_, station) = set_up(rule_in_seconds)
+    batch = `{"samples":[{"at":"2026-12-01T00:00:00Z","mv":5000}]}`
+    expect station.post("/docks/1/samples", batch.pad_end(1_048_577)).status() == 413
+    expect receipt_in(station.post("/docks/1/samples", batch.pad_end(1_048_576))) == (1, 0, 0, 0, 0)
+  })
 }
 
 test "a batch that's sent several times at once counts once" {
