@@ -43,7 +43,8 @@ Stations is tables.Shared { name = "station" }
 
 pub type Docks {}
 
-// No statement may update these. All but the first change only in src/ledger, where that's proved.
+// No statement may update these. All but the first change only in src/ledger, by the proved
+// functions in src/dock_rows.
 Docks is tables.Shared {
   name = "dock"
   fixed = [

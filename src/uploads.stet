@@ -7,7 +7,8 @@ import server/verbs { Verbs }
 import ./access
 import ./clocks
 import ./debounce { Sample }
-import ./ledger { Receipt }
+import ./dock_rows { Receipt }
+import ./ledger
 
 pub fn add_routes(edit router: http.Router<Text>) {
   // The largest batch takes about 80 ms of CPU at a stretch, and several times that on a slow or
