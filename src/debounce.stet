@@ -2,7 +2,7 @@
 import json { Json }
 import sql { Row }
 import ./debounce_spec {
-  History, after_batch, after_sample, alternates, are_covered, are_in_order, ignored_times,
+  History, after_batch, after_sample, alternates, are_covered, are_in_order, not_new_times,
   is_witnessed, remembers, state_after,
 }
 
@@ -57,7 +57,7 @@ pub fn Contact.is_opening(self) -> Bool {
     and (@high_since == start or @low_since == start)
 }
 
-// A sample that isn't new is ignored, which is why a batch can be resent.
+// Only new samples are read here. src/late.stet decides whether another is late, lost or ignored.
 fn Contact.is_new(self, sample: Sample) -> Bool { sample.at > (@last_sample_at else return true) }
 
 // The time strictly between the samples on either side of a gap. The time before a dock's first
@@ -71,12 +71,13 @@ pub fn Hole.ends_at(self) -> Moment { @next.at }
 // One of an opening's samples, other than its first.
 pub data OpeningSample is Row { hole_ends_at: Moment, sample: Sample }
 
-// What a dock made of some samples. All but `ignored` are oldest first.
+// What a dock made of some samples, oldest first. `not_new` has the times of those that it didn't
+// read, in the order given.
 pub data Outcome {
   events: List<Event> = [],
   holes: List<Hole> = [],
   openings: List<OpeningSample> = [],
-  ignored: List<Moment> = [],
+  not_new: List<Moment> = [],
 }
 
 // Runs a batch through the rule, a sample at a time and in the order given.
@@ -88,7 +89,7 @@ pub fn Contact.read_batch(edit self, rule: Rule, samples: [Sample]) -> Outcome {
       remembers(self, rule, after)
         and after.events == before.events + result.events
         and after.holes == before.holes + result.holes
-        and result.ignored == ignored_times(before, rule, samples)
+        and result.not_new == not_new_times(before, rule, samples)
     }
   }
 
@@ -103,7 +104,7 @@ pub fn Contact.read_batch(edit self, rule: Rule, samples: [Sample]) -> Outcome {
     result.events.is_empty()
       and result.holes.is_empty()
       and result.openings.is_empty()
-      and result.ignored.size == samples.size
+      and result.not_new.size == samples.size
       and self == old self
   }
 
@@ -113,7 +114,7 @@ pub fn Contact.read_batch(edit self, rule: Rule, samples: [Sample]) -> Outcome {
       and @state == state_after(old @state, outcome.events)
 
     if not @is_new(sample) {
-      outcome.ignored.push(sample.at)
+      outcome.not_new.push(sample.at)
       continue
     }
 

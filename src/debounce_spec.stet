@@ -82,11 +82,11 @@ pub spec fn after_batch(before: History, rule: Rule, batch: [Sample]) -> History
 }
 
 // The times of the samples that were no newer than the newest when their turn came.
-pub spec fn ignored_times(before: History, rule: Rule, batch: [Sample]) -> [Moment] {
+pub spec fn not_new_times(before: History, rule: Rule, batch: [Sample]) -> [Moment] {
   sample = batch.last() else return []
   earlier = batch[..batch.size - 1]
-  is_ignored = is_no_later(sample.at, after_batch(before, rule, earlier).last_sample_at)
-  ignored_times(before, rule, earlier) + if is_ignored { [sample.at] } else { [] }
+  is_old = is_no_later(sample.at, after_batch(before, rule, earlier).last_sample_at)
+  not_new_times(before, rule, earlier) + if is_old { [sample.at] } else { [] }
 }
 
 // ## What must never go wrong, whatever the rule says
@@ -188,9 +188,9 @@ pub proof fn history_can_begin(contact: Contact, rule: Rule, holes: [Hole]) {
 pub proof fn splitting_is_harmless(before: History, rule: Rule, first: [Sample], second: [Sample]) {
   claim after_batch(after_batch(before, rule, first), rule, second)
     == after_batch(before, rule, first + second)
-  claim ignored_times(before, rule, first)
-      + ignored_times(after_batch(before, rule, first), rule, second)
-    == ignored_times(before, rule, first + second)
+  claim not_new_times(before, rule, first)
+      + not_new_times(after_batch(before, rule, first), rule, second)
+    == not_new_times(before, rule, first + second)
 }
 
 // It's enough to time the hold from the start of the last run.
@@ -218,8 +218,8 @@ pub proof fn extends_run(rule: Rule, threshold: Threshold, samples: [Sample], sa
     }
 }
 
-// The rule takes every sample that it doesn't ignore.
+// The rule takes every sample that's new.
 pub proof fn takes_new_samples(before: History, rule: Rule, batch: [Sample]) {
   claim after_batch(before, rule, batch).samples.size
-    == before.samples.size + batch.size - ignored_times(before, rule, batch).size
+    == before.samples.size + batch.size - not_new_times(before, rule, batch).size
 }

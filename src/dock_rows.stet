@@ -1,11 +1,10 @@
 // What an upload, a correction and a new rule each do to a dock's rows. It uses no database, and
 // src/ledger.stet loads and saves them.
 import error
-import json { Json }
 import sql { Row }
 import ./corrections { Correction }
 import ./debounce { Contact, Event, Outcome, Rule, Sample }
-import ./debounce_spec { History, after_batch, are_covered, ignored_times, remembers }
+import ./debounce_spec { History, after_batch, are_covered, not_new_times, remembers }
 import ./dock_time { Entry }
 import ./dock_time_spec { follow_on, is_consistent, sums_up }
 import ./holes_spec { holes_are_past }
@@ -72,16 +71,6 @@ fn Dock.set_rule(edit self, rule: Rule) {
   if rule == @rule { return }
   @rule = rule
   @contact.drop_holds()
-}
-
-// `late` counts some of the accepted samples, and `lost` some of the ignored ones. `new_events` is
-// the change in the dock's count of events, which late samples can lower.
-pub data Receipt is Json {
-  accepted: Int,
-  late: Int = 0,
-  ignored: Int,
-  lost: Int = 0,
-  new_events: Int,
 }
 
 pub data DockRows { dock: Dock? = none, latest: Entry? = none }
@@ -180,8 +169,8 @@ pub fn DockRows.correct(
 // A dock can have millions of events, so an upload's group has only those that it adds.
 pub data Upload { stored: DockRows = DockRows {}, new_events: Numbered = Map() }
 
-// Reads the batch's new samples. It ignores the rest, which `save_batch` then looks at again.
-pub fn Upload.apply(edit self, station_id: Int, samples: [Sample]) -> (Receipt, Outcome) {
+// Reads the batch's new samples. It leaves the rest, some of which may turn out to be late.
+pub fn Upload.apply(edit self, station_id: Int, samples: [Sample]) -> Outcome {
   // Another station's dock is refused, as if it didn't exist.
   claim succeeds == (old @stored.dock is some(dock) and dock.station_id == station_id)
 
@@ -219,24 +208,16 @@ pub fn Upload.apply(edit self, station_id: Int, samples: [Sample]) -> (Receipt, 
 
   claim if fails { identical(self, old self) }
 
-  // The receipt counts the samples that the rule took, the rest, and the events that are saved.
-  // The outcome has the times of the rest, and the holes that the spec adds.
-  claim if succeeds {
-    result.0.accepted + result.0.ignored == samples.size and result.0.new_events == @new_events.size
+  // The dock's count goes up by the events that are saved.
+  claim if succeeds and old @stored.dock is some(dock) {
+    @stored.dock?.event_count == dock.event_count + @new_events.size
   }
 
+  // The outcome has the times of the samples that aren't new, and the holes that the spec adds.
   claim every before: History {
     if succeeds and old @stored.dock is some(dock) and remembers(dock.contact, dock.rule, before) {
-      (receipt, outcome) = result
-      after = after_batch(before, dock.rule, samples)
-      after.samples.size == before.samples.size + receipt.accepted
-        and outcome.ignored == ignored_times(before, dock.rule, samples)
-        and outcome.ignored.size == receipt.ignored
-        and after.holes == before.holes + outcome.holes
-    }
-  } by {
-    if old @stored.dock is some(dock) {
-      debounce_spec.takes_new_samples(before, dock.rule, samples)
+      result.not_new == not_new_times(before, dock.rule, samples)
+        and after_batch(before, dock.rule, samples).holes == before.holes + result.holes
     }
   }
 
@@ -246,15 +227,15 @@ pub fn Upload.apply(edit self, station_id: Int, samples: [Sample]) -> (Receipt, 
       and are_covered(samples, dock.contact.last_sample_at) {
     @stored == old @stored
       and @new_events.is_empty()
-      and result.1.holes.is_empty()
-      and result.1.openings.is_empty()
+      and result.holes.is_empty()
+      and result.openings.is_empty()
   }
 
   edit dock = @stored.dock else fail error.not_found()
   if dock.station_id != station_id { fail error.not_found() }
 
   outcome = dock.contact.read_batch(dock.rule, samples)
-  (events, ignored) = (outcome.events, outcome.ignored.size)
+  events = outcome.events
 
   // The new events are in order after the old ones, which is all that their totals depend on.
   prove every before: History {
@@ -274,5 +255,5 @@ pub fn Upload.apply(edit self, station_id: Int, samples: [Sample]) -> (Receipt, 
   }
 
   @new_events = dock.number(edit @stored.latest, events)
-  (Receipt { accepted: samples.size - ignored, ignored, new_events: events.size }, outcome)
+  outcome
 }

@@ -7,8 +7,8 @@ import server/verbs { Verbs }
 import ./access
 import ./clocks
 import ./debounce { Sample }
-import ./dock_rows { Receipt }
 import ./ledger
+import ./receipt { Receipt }
 
 pub fn add_routes(edit router: http.Router<Text>) {
   // The largest batch takes about 80 ms of CPU at a stretch, and several times that on a slow or
@@ -44,7 +44,7 @@ fn receive_batch(caller: SignedIn<Text>, edit tx: Tx, id: Int, batch: Batch) -> 
   check_times(samples, Clock.now())
 
   // This refuses another station's dock, so it comes before anything else is saved.
-  receipt = ledger.save_batch(edit tx, station, id, samples, loaded.closed_until)
+  reply = ledger.save_batch(edit tx, station, id, samples, loaded.closed_until)
   clocks.save(edit tx, station, id, loaded, clock)
-  receipt
+  reply
 }
