@@ -9,6 +9,7 @@ import server/http { Request, Response }
 import server/members
 import server/verbs { Verbs }
 import ./access { Operator, accounts }
+import ./locks
 import ./stations { Station }
 
 pub fn add_routes(edit router: http.Router<Text>) {
@@ -58,12 +59,9 @@ fn issue_dashboard_key(
   })
 }
 
-// The dashboard has no row to lock, so its key has an advisory lock. The number is arbitrary.
-const dashboard_key_lock = 486_401
-
 // The key is saved as its issuer's, so that it ends with their password, and that may be anyone.
 fn revoke_dashboard_key(operator: Operator, edit tx: Tx) {
-  tx.execute("select pg_advisory_xact_lock({dashboard_key_lock})")
+  locks.take_dashboard_key(edit tx, operator)
   for issuer in tx.all<Text>("select id from {access.operators_for(operator)}") {
     api_keys_sql.revoke_member_keys(edit tx, issuer)
   }

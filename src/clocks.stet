@@ -7,6 +7,7 @@ import ./access { Operator, Uploader }
 import ./clocks_spec { end_by, fixed_offset, keeps_offsets, offset_of }
 import ./debounce { Sample }
 import ./debounce_spec { are_covered }
+import ./locks
 import ./stations { OffsetMs }
 
 // The stamps that have one offset. They run from just after the era before, or from the beginning
@@ -81,16 +82,11 @@ pub fn DockClock.correct(edit self, samples: [Sample]) -> List<Sample> {
   corrected
 }
 
-// Uploads share an advisory lock on their station, and a change of offset takes it alone. So an
-// upload is wholly before the change or wholly after it. With a lock on the station's row, a stream
-// of uploads could keep the change waiting for ever. The number is arbitrary.
-const station_locks = 1
-
 // Stamps can't show when a clock was set, so once its offset changes, a station's docks take no
 // sample at or before their newest.
-pub fn close_past(edit tx: Tx, by: Operator, station_id: Int) {
+pub fn lock_and_close_past(edit tx: Tx, by: Operator, station_id: Int) {
+  locks.take_station(edit tx, by, station_id)
   docks = access.docks_for(by)
-  tx.execute("select pg_advisory_xact_lock({station_locks}::int, {station_id}::int)")
   tx.execute("""
     update {access.eras_to_close(by)}
     set closed_until = (select dock.last_sample_at from {docks} where dock.id = latest_era.dock_id)
@@ -100,8 +96,8 @@ pub fn close_past(edit tx: Tx, by: Operator, station_id: Int) {
 
 // Loads the eras that the samples may lie in, and the latest. Another station's dock has none.
 // Uploads for one dock take turns from here on, so each sees the eras that the last one left.
-pub fn load(edit tx: Tx, by: Uploader, dock_id: Int, samples: [Sample]) -> DockClock {
-  tx.execute("select pg_advisory_xact_lock_shared({station_locks}::int, {by.station_id}::int)")
+pub fn lock_and_load(edit tx: Tx, by: Uploader, dock_id: Int, samples: [Sample]) -> DockClock {
+  locks.share_station(edit tx, by)
   found = lock_latest(edit tx, by, dock_id) else wait_for_first(edit tx, by, dock_id)
   Current { station_offset_ms, closed_until, latest } = found else {
     offset_ms = row.required(tx.one<OffsetMs>("select offset_ms from {access.own_station(by)}"))
@@ -137,10 +133,9 @@ fn lock_latest(edit tx: Tx, by: Uploader, dock_id: Int) -> Current? {
     """)
 }
 
-// A dock with no era has no row to lock, and another upload may be adding it. The advisory lock's
-// key is negative so as not to be the dashboard's.
+// A dock with no era has no row to lock, and another upload may be adding it.
 fn wait_for_first(edit tx: Tx, by: Uploader, dock_id: Int) -> Current? {
-  tx.execute("select pg_advisory_xact_lock(-id) from {access.own_docks(by)} where id = {dock_id}")
+  locks.take_first_era(edit tx, by, dock_id)
   lock_latest(edit tx, by, dock_id)
 }
 

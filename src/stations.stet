@@ -43,7 +43,7 @@ fn set_clock(operator: Operator, edit tx: Tx, id: Int, setting: ClockSetting) ->
   station = error.found(tx.find_for_update<Station>(stations, id))
   if setting.offset_ms == station.offset_ms { return station }
 
-  clocks.close_past(edit tx, operator, id)
+  clocks.lock_and_close_past(edit tx, operator, id)
   tx.execute("update {stations} set offset_ms = {setting.offset_ms} where id = {id}")
   Station { ..station, offset_ms: setting.offset_ms }
 }

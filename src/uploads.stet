@@ -38,7 +38,7 @@ fn check_times(samples: [Sample], now: Moment) {
 
 fn receive_batch(caller: SignedIn<Text>, edit tx: Tx, id: Int, batch: Batch) -> Receipt {
   station = access.uploader(edit tx, caller)
-  loaded = clocks.load(edit tx, station, id, batch.samples)
+  loaded = clocks.lock_and_load(edit tx, station, id, batch.samples)
   var clock = copy loaded
   samples = clock.correct(batch.samples)
   check_times(samples, Clock.now())
