@@ -11,5 +11,5 @@ limits src/main.stet
   only src/ledger may use src/holes.save, src/holes.remove  // under the dock's lock
   only src/ledger may use src/corrections.replace_events, src/corrections.save_revision
   only src/corrections may use src/access.events_for, src/access.revisions_for
-  only src/clocks may use src/access.latest_eras_for, src/access.past_eras_for, src/access.eras_to_close
+  only src/eras may use src/access.latest_eras_for, src/access.past_eras_for, src/access.eras_to_close
   only src/operators may use members.allowed_by_app  // since operators remove their equals

@@ -16,6 +16,7 @@ import ./api_keys
 import ./clocks
 import ./database
 import ./docks
+import ./eras
 import ./events
 import ./ledger
 import ./monthly_sheet
@@ -35,7 +36,7 @@ claim before ledger.save_batch(_, _, _, samples, _) {
 
 // Nor does one leave out how much of the dock's past is closed.
 claim before ledger.save_batch(_, _, dock_id, _, closed_until) {
-  any clocks.lock_and_load(_, _, id, _) returned clock {
+  any eras.lock_and_load(_, _, id, _) returned clock {
     id == dock_id and clock.closed_until == closed_until
   }
 }

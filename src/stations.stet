@@ -7,7 +7,8 @@ import server/http { Created, SignedIn }
 import server/owned
 import server/verbs { Verbs }
 import ./access { Operator }
-import ./clocks
+import ./clocks { OffsetMs }
+import ./eras
 
 pub fn add_routes(edit router: http.Router<Text>) {
   router.change("POST /stations", add_station)
@@ -19,9 +20,6 @@ pub type Name = Text where 1 <= it.char_count() <= 100
 
 // Reads a list's `after` and `limit` from the query string.
 pub type Paging = owned.Wanted<500>
-
-// This is added to the times that a station sends, so it's negative for a fast clock.
-pub type OffsetMs = Int where -86_400_000 <= it <= 86_400_000
 
 data NewStation is Json { name: Name }
 pub data Station is Json, Row { id: Int, name: Text, offset_ms: OffsetMs }
@@ -43,7 +41,7 @@ fn set_clock(operator: Operator, edit tx: Tx, id: Int, setting: ClockSetting) ->
   station = error.found(tx.find_for_update<Station>(stations, id))
   if setting.offset_ms == station.offset_ms { return station }
 
-  clocks.lock_and_close_past(edit tx, operator, id)
+  eras.lock_and_close_past(edit tx, operator, id)
   tx.execute("update {stations} set offset_ms = {setting.offset_ms} where id = {id}")
   Station { ..station, offset_ms: setting.offset_ms }
 }

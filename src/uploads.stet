@@ -5,8 +5,8 @@ import server/db { Tx }
 import server/http { SignedIn }
 import server/verbs { Verbs }
 import ./access
-import ./clocks
 import ./debounce { Sample }
+import ./eras
 import ./ledger
 import ./receipt { Receipt }
 
@@ -38,13 +38,13 @@ fn check_times(samples: [Sample], now: Moment) {
 
 fn receive_batch(caller: SignedIn<Text>, edit tx: Tx, id: Int, batch: Batch) -> Receipt {
   station = access.uploader(edit tx, caller)
-  loaded = clocks.lock_and_load(edit tx, station, id, batch.samples)
+  loaded = eras.lock_and_load(edit tx, station, id, batch.samples)
   var clock = copy loaded
   samples = clock.correct(batch.samples)
   check_times(samples, Clock.now())
 
   // This refuses another station's dock, so it comes before anything else is saved.
   reply = ledger.save_batch(edit tx, station, id, samples, loaded.closed_until)
-  clocks.save(edit tx, station, id, loaded, clock)
+  eras.save(edit tx, station, id, loaded, clock)
   reply
 }
