@@ -14,9 +14,8 @@ pub type OffsetMs = Int where -86_400_000 <= it <= 86_400_000
 pub data Era is Row { offset_ms: OffsetMs, last_stamp: Moment }
 
 pub data DockClock {
-  offset_ms: OffsetMs,    // The station's current one.
-  closed_until: Moment?,  // The dock's newest sample when that last changed.
-  eras: List<Era>,        // Oldest first. Only the last can grow.
+  offset_ms: OffsetMs,  // The station's current one.
+  eras: List<Era>,      // Oldest first. Only the last can grow.
 }
 
 // Only a stamp that's later than all that the dock has been sent gets the current offset.

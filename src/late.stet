@@ -18,12 +18,19 @@ fn Span.has(self, at: Moment) -> Bool {
 
 const max_age = 7 * 24h
 
+// The time in which a dock takes no late sample. It runs up to the newest sample that the dock had
+// when its station's offset last changed, if there was one.
+pub data ClosedPast { until: Moment? = none }
+pub ClosedPast is Row { until as "closed_until" }
+
+fn ClosedPast.has(self, at: Moment) -> Bool { @until is some(end) and at <= end }
+
 pub type Verdict = new | late | lost | ignored
 
 // What a batch can still add to.
 type Room {
   newest: Moment?,
-  closed_until: Moment?,
+  closed: ClosedPast,
   holes: SortedMap<Moment, Span>,  // By their ends.
   pause: Span? = none,             // From the last sample that the batch added to the next in time.
 }
@@ -52,7 +59,7 @@ spec fn Room.is_tidy(self) -> Bool {
 // The room has just the spans that the spec can still add a sample to, or calls it lost in.
 spec fn Room.stands_for(self, holes: [Span], progress: Progress) -> Bool {
   @newest == progress.newest
-    and @closed_until == progress.closed_until
+    and @closed.until == progress.closed_until
     and (@pause is none) == (progress.last_added is none)
     and (if @pause is some(pause) { pause.starts_at == progress.last_added })
     and every at: Moment {
@@ -113,8 +120,7 @@ fn Room.judge(edit self, sample: Sample) -> Verdict {
   span = (hole else @pause) else return :ignored
   if not span.has(at) { return :ignored }
 
-  is_closed = @closed_until is some(end) and at <= end
-  if span.max_gap_ms is not some(max_gap_ms) or newest - at > max_age or is_closed {
+  if span.max_gap_ms is not some(max_gap_ms) or newest - at > max_age or @closed.has(at) {
     return if hole is none { :ignored } else { :lost }
   }
 
@@ -129,18 +135,17 @@ fn Room.judge(edit self, sample: Sample) -> Verdict {
 // `late` is in the order given.
 pub data Choice { late: List<Sample> = [], lost: Int = 0 }
 
-// `newest` is the dock's from before the batch, and `closed_until` is its newest at the last change
-// of offset. `holes` has each that one of the samples lies in, once the batch's new samples have
-// been read.
-pub fn choose(newest: Moment?, closed_until: Moment?, holes: [Span], samples: [Sample]) -> Choice {
+// `newest` is the dock's from before the batch. `holes` has each that one of the samples lies in,
+// once the batch's new samples have been read.
+pub fn choose(newest: Moment?, closed: ClosedPast, holes: [Span], samples: [Sample]) -> Choice {
   claim if are_holes(holes) {
-    expected = after_all(holes, newest, closed_until, samples)
+    expected = after_all(holes, newest, closed.until, samples)
     result.late == expected.late and result.lost == expected.lost
   }
 
-  var room = Room { newest, closed_until, holes: SortedMap.new() }
+  var room = Room { newest, closed, holes: SortedMap.new() }
   for done, hole in holes {
-    invariant room.newest == newest and room.closed_until == closed_until
+    invariant room.newest == newest and room.closed == closed
     invariant room.pause is none and room.holes.is_valid()
     invariant if are_holes(holes) {
       every earlier in holes[..done] { room.has_hole(earlier) }
@@ -156,7 +161,7 @@ pub fn choose(newest: Moment?, closed_until: Moment?, holes: [Span], samples: [S
   var choice = Choice {}
   for done, sample in samples {
     invariant if are_holes(holes) {
-      progress = after_all(holes, newest, closed_until, samples[..done])
+      progress = after_all(holes, newest, closed.until, samples[..done])
       room.is_tidy()
         and room.stands_for(holes, progress)
         and choice.late == progress.late

@@ -11,7 +11,7 @@ fn hole(start: Int?, end: Int, max_gap_ms: GapMs? = 5000) -> Span {
 // Returns the times that are late, and how many are lost. All are in seconds.
 fn chosen(newest: Int, holes: [Span], times: [Int], closed_until: Int? = none) -> (List<Int>, Int) {
   samples = times.map(seconds => Sample { at: Moment.from_seconds(seconds), mv: 0 })
-  closed = closed_until.map(seconds => Moment.from_seconds(seconds))
+  closed = ClosedPast { until: closed_until.map(seconds => Moment.from_seconds(seconds)) }
   choice = choose(Moment.from_seconds(newest), closed, holes, samples)
   (choice.late.map(sample => sample.at.seconds()), choice.lost)
 }

@@ -7,7 +7,7 @@ import ./corrections
 import ./debounce { Outcome, Rule, Sample }
 import ./dock_rows { Dock, DockRows, Numbered, Upload }
 import ./holes
-import ./late
+import ./late { ClosedPast }
 import ./receipt { Receipt }
 import ./refill { Filling }
 
@@ -18,12 +18,12 @@ pub fn save_batch(
   by: Uploader,
   dock_id: Int,
   samples: [Sample],
-  closed_until: Moment?,
+  closed: ClosedPast,
 ) -> Receipt {
   // The new samples are saved first, since a late one can fall in a hole that its own batch made.
   Saved { before, after, outcome } = save_new(edit tx, by, dock_id, samples)
   spans = holes.around(edit tx, by, dock_id, outcome.not_new)
-  choice = late.choose(before.contact.last_sample_at, closed_until, spans, samples)
+  choice = late.choose(before.contact.last_sample_at, closed, spans, samples)
 
   var dock = after
   if not choice.late.is_empty() {

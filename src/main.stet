@@ -35,10 +35,8 @@ claim before ledger.save_batch(_, _, _, samples, _) {
 }
 
 // Nor does one leave out how much of the dock's past is closed.
-claim before ledger.save_batch(_, _, dock_id, _, closed_until) {
-  any eras.lock_and_load(_, _, id, _) returned clock {
-    id == dock_id and clock.closed_until == closed_until
-  }
+claim before ledger.save_batch(_, _, dock_id, _, closed) {
+  any eras.lock_and_load(_, _, id, _) returned dock { id == dock_id and dock.closed == closed }
 }
 
 fn add_routes(edit router: http.Router<Text>) {

@@ -36,15 +36,15 @@ fn check_times(samples: [Sample], now: Moment) {
   )
 }
 
+// These steps are one transaction.
 fn receive_batch(caller: SignedIn<Text>, edit tx: Tx, id: Int, batch: Batch) -> Receipt {
   station = access.uploader(edit tx, caller)
-  loaded = eras.lock_and_load(edit tx, station, id, batch.samples)
-  var clock = copy loaded
-  samples = clock.correct(batch.samples)
+  var dock = eras.lock_and_load(edit tx, station, id, batch.samples)
+  samples = dock.clock.correct(batch.samples)
   check_times(samples, Clock.now())
 
   // This refuses another station's dock, so it comes before anything else is saved.
-  reply = ledger.save_batch(edit tx, station, id, samples, loaded.closed_until)
-  eras.save(edit tx, station, id, loaded, clock)
+  reply = ledger.save_batch(edit tx, station, id, samples, dock.closed)
+  eras.save(edit tx, station, id, dock)
   reply
 }
