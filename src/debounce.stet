@@ -62,11 +62,42 @@ fn Contact.is_new(self, sample: Sample) -> Bool { sample.at > (@last_sample_at e
 
 // The time strictly between the samples on either side of a gap. The time before a dock's first
 // sample is a hole too, which has no start.
-// It keeps all that's needed to read `next` again, as if other samples had come just before it.
-pub data Hole is Row { before: Contact, next: Sample, rule: Rule }
+// It keeps all that's needed to read the sample at its end again, as if others had come just before
+// it. Its fields are the hole table's columns.
+pub data Hole is Row {
+  starts_at: Moment?,
+  ends_at: Moment,
+  end_mv: Int,
+  rule: Rule,  // The one that judged the sample at its end.
 
-pub fn Hole.starts_at(self) -> Moment? { @before.last_sample_at }
-pub fn Hole.ends_at(self) -> Moment { @next.at }
+  // The rest of the dock's Contact at its start.
+  state: State,
+  high_since: Moment?,
+  low_since: Moment?,
+  resumed_at: Moment?,
+}
+
+fn Hole.between(before: Contact, next: Sample, rule: Rule) -> Hole {
+  claim result.before() == before and result.next() == next and result.rule == rule
+
+  Hole {
+    starts_at: before.last_sample_at,
+    ends_at: next.at,
+    end_mv: next.mv,
+    rule,
+    state: before.state,
+    high_since: before.high_since,
+    low_since: before.low_since,
+    resumed_at: before.resumed_at,
+  }
+}
+
+pub fn Hole.before(self) -> Contact {
+  Hole { starts_at, state, high_since, low_since, resumed_at, .. } = self
+  Contact { state, last_sample_at: starts_at, high_since, low_since, resumed_at }
+}
+
+pub fn Hole.next(self) -> Sample { Sample { at: @ends_at, mv: @end_mv } }
 
 // One of an opening's samples, other than its first.
 pub data OpeningSample is Row { hole_ends_at: Moment, sample: Sample }
@@ -119,7 +150,7 @@ pub fn Contact.read_batch(edit self, rule: Rule, samples: [Sample]) -> Outcome {
     }
 
     if is_hole(rule.max_gap_ms, @last_sample_at, sample.at) {
-      outcome.holes.push(Hole { before: self, next: sample, rule })
+      outcome.holes.push(Hole.between(self, sample, rule))
     }
 
     outcome.events.append(@read_sample(rule, sample))

@@ -81,7 +81,7 @@ test "a hole ends at the first sample and after each gap, even one that gives no
   readings = [(100, middle), (600, middle), (1101, middle), (700, middle), (1102, middle)]
   outcome = contact.read_batch(usual, samples_of(readings))
   expect outcome.events.is_empty() and outcome.not_new == [Moment.from_ms(700)]
-  expect outcome.holes.map(hole => (hole.starts_at()?.ms(), hole.ends_at().ms()))
+  expect outcome.holes.map(hole => (hole.starts_at?.ms(), hole.ends_at.ms()))
     == [(none, 100), (some(600), 1101)]
 }
 

@@ -66,14 +66,24 @@ pub spec fn after_sample(before: History, rule: Rule, sample: Sample) -> History
   }
 
   is_hole = before.last_sample_at is none or is_gap(rule, last, sample.at)
-  hole: List<Hole> = if is_hole {
-    [Hole { before: contact_for(rule, before), next: sample, rule }]
-  } else {
-    []
-  }
+  hole: List<Hole> = if is_hole { [hole_after(before, rule, sample)] } else { [] }
 
   events = before.events + reset + change
   History { state, last_sample_at: sample.at, samples, events, holes: before.holes + hole }
+}
+
+spec fn hole_after(before: History, rule: Rule, next: Sample) -> Hole {
+  Contact { state, last_sample_at, high_since, low_since, resumed_at } = contact_for(rule, before)
+  Hole {
+    starts_at: last_sample_at,
+    ends_at: next.at,
+    end_mv: next.mv,
+    rule,
+    state,
+    high_since,
+    low_since,
+    resumed_at,
+  }
 }
 
 pub spec fn after_batch(before: History, rule: Rule, batch: [Sample]) -> History {
@@ -159,7 +169,7 @@ pub spec fn contact_for(rule: Rule, history: History) -> Contact {
     last_sample_at: history.last_sample_at,
     high_since: run_since(rule, :high, history.samples),
     low_since: run_since(rule, :low, history.samples),
-    resumed_at: history.holes.last()?.next.at,
+    resumed_at: history.holes.last()?.ends_at,
   }
 }
 
@@ -173,7 +183,7 @@ pub spec fn remembers(contact: Contact, rule: Rule, history: History) -> Bool {
 // `Contact.read_batch` carries it on.
 pub proof fn history_can_begin(contact: Contact, rule: Rule, holes: [Hole]) {
   require contact.high_since is none and contact.low_since is none
-  require contact.resumed_at == holes.last()?.next.at
+  require contact.resumed_at == holes.last()?.ends_at
 
   claim remembers(contact, rule, History {
     state: contact.state,

@@ -3,36 +3,11 @@
 import sql { Row }
 import server/db { Tx }
 import ./access { Uploader }
-import ./debounce { Contact, Hole, OpeningSample, Rule, Sample, State }
+import ./debounce { Hole, OpeningSample, Sample }
 import ./late { Span }
 import ./refill { Filling }
 
-data HoleRow is Row {
-  dock_id: Int,
-  starts_at: Moment?,
-  state: State,
-  high_since: Moment?,
-  low_since: Moment?,
-  resumed_at: Moment?,
-  ends_at: Moment,
-  end_mv: Int,
-  rule: Rule,
-}
-
-fn row_of(dock_id: Int, hole: Hole) -> HoleRow {
-  Contact { state, last_sample_at, high_since, low_since, resumed_at } = hole.before
-  HoleRow {
-    dock_id,
-    starts_at: last_sample_at,
-    state,
-    high_since,
-    low_since,
-    resumed_at,
-    ends_at: hole.next.at,
-    end_mv: hole.next.mv,
-    rule: hole.rule,
-  }
-}
+data HoleRow is Row { dock_id: Int, hole: Hole }
 
 // One batch's part of an opening. A long hold has many samples, so they don't get a row each.
 data OpeningRow is Row {
@@ -45,7 +20,7 @@ data OpeningRow is Row {
 
 pub fn save(edit tx: Tx, by: Uploader, dock_id: Int, holes: [Hole], openings: [OpeningSample]) {
   if not holes.is_empty() {
-    _ = tx.insert_all(access.holes_for(by), holes.map(hole => row_of(dock_id, hole)))
+    _ = tx.insert_all(access.holes_for(by), holes.map(hole => HoleRow { dock_id, hole }))
   }
 
   if openings.is_empty() { return }
@@ -95,21 +70,19 @@ pub fn fillings_for(
     late.map(sample => spans[spans.partition_point(span => span.ends_at <= sample.at)].ends_at)
   )
   holes = tx.all<Hole>("""
-    select distinct on (found.at) found.*
+    select distinct on (found.ends_at) found.*
     from unnest({filled.keys()}::timestamptz[]) filled (ends_at), lateral (
-      select state, starts_at as last_sample_at, high_since, low_since, resumed_at,
-        hole.ends_at as at, end_mv as mv, high_mv, low_mv, hold_ms, max_gap_ms
-      from {access.holes_for(by)}
+      select * from {access.holes_for(by)}
       where hole.dock_id = {dock_id} and hole.ends_at >= filled.ends_at
       order by hole.ends_at limit 2) found
-    where state is not null and found.mv is not null and high_mv is not null and low_mv is not null
+    where state is not null and end_mv is not null and high_mv is not null and low_mv is not null
       and hold_ms is not null and max_gap_ms is not null
-    order by found.at
+    order by found.ends_at
     """)
 
   // `is true` has Postgres hash the list. Otherwise a plan that it made while the table was small
   // may go through the whole list for each row.
-  ends = holes.map(hole => hole.ends_at())
+  ends = holes.map(hole => hole.ends_at)
   openings = tx.all<OpeningSample>("""
     select hole_ends_at, sample.at, sample.mv
     from {access.openings_for(by)}, unnest(times, voltages) sample (at, mv)
@@ -123,7 +96,7 @@ pub fn fillings_for(
 
 // Removes the holes and their openings. `is true` is there for the same reason as above.
 pub fn remove(edit tx: Tx, by: Uploader, dock_id: Int, fillings: [Filling]) {
-  ends = fillings.map(filling => filling.hole.ends_at())
+  ends = fillings.map(filling => filling.hole.ends_at)
   tx.execute("""
     delete from {access.holes_for(by)}
     where dock_id = {dock_id} and ends_at >= {ends[0]}

@@ -3,14 +3,12 @@ import ./debounce { Hole, Rule, Sample }
 import ./debounce_spec { History, after_batch, after_sample, is_gap, is_no_later }
 
 pub spec fn is_in_hole(holes: [Hole], at: Moment) -> Bool {
-  any hole in holes {
-    not is_no_later(at, hole.starts_at()) and at < hole.ends_at()
-  }
+  any hole in holes { not is_no_later(at, hole.starts_at) and at < hole.ends_at }
 }
 
 // No hole ends after the dock's newest sample.
 pub spec fn holes_are_past(history: History) -> Bool {
-  every hole in history.holes { is_no_later(hole.ends_at(), history.last_sample_at) }
+  every hole in history.holes { is_no_later(hole.ends_at, history.last_sample_at) }
 }
 
 pub proof fn batch_keeps_holes_past(before: History, rule: Rule, batch: [Sample]) {

@@ -7,9 +7,10 @@ import ./late_spec {
   span_around, verdict_on,
 }
 
-// The time strictly between two of a dock's samples, or before its first. The allowed interval is
-// the one that judged the sample at its end. A hole that an older build saved has none, and can't
-// be filled.
+// The time strictly between two of a dock's samples, or before its first. It's read from three of
+// a Hole's columns, but a late sample can divide it into spans that are too short to be holes. The
+// allowed interval is the one that judged the sample at its end. A hole that an older build saved
+// has none, and can't be filled.
 pub data Span is Row { starts_at: Moment?, ends_at: Moment, max_gap_ms: GapMs? }
 
 fn Span.has(self, at: Moment) -> Bool {

@@ -76,7 +76,7 @@ fn save_late(
   old_count: Int,
   fillings: [Filling],
 ) -> Dock {
-  start = fillings[0].hole.starts_at()
+  start = fillings[0].hole.starts_at
   saved = corrections.entries_from(edit tx, by, dock_id, dock.event_count, start)
 
   var contact = dock.contact

@@ -17,13 +17,13 @@ pub data Filling { hole: Hole, late: List<Sample>, opening: List<Sample> }
 pub fn fillings_of(holes: [Hole], late: [Sample], openings: [OpeningSample]) -> List<Filling> {
   late_by_hole = late
     .sorted_by(sample => sample.at)
-    .group_by(sample => holes[holes.partition_point(hole => hole.ends_at() <= sample.at)].ends_at())
+    .group_by(sample => holes[holes.partition_point(hole => hole.ends_at <= sample.at)].ends_at)
   opening_by_hole = openings.group_by(kept => kept.hole_ends_at)
 
   holes.map(hole => Filling {
     hole,
-    late: late_by_hole.get(hole.ends_at()) else [],
-    opening: (opening_by_hole.get(hole.ends_at()) else []).map(kept => kept.sample),
+    late: late_by_hole.get(hole.ends_at) else [],
+    opening: (opening_by_hole.get(hole.ends_at) else []).map(kept => kept.sample),
   })
 }
 
@@ -99,19 +99,19 @@ pub fn refill(edit contact: Contact, fillings: [Filling], events: [Event]) -> Ou
   }
 
   // If a gap still gives an `unknown`, reading it again finds that.
-  starts = Set.of(fillings.filter_map(filling => filling.hole.starts_at()))
+  starts = Set.of(fillings.filter_map(filling => filling.hole.starts_at))
   var outcome = Outcome {
     events: events.filter(event => event.kind != :unknown or not starts.has(event.at)),
   }
 
   var last: Replay? = none
   for Filling { hole, late, opening } in fillings {
-    var replayed = last?.carry_to(hole.before) else hole.before
-    found = replayed.read_batch(hole.rule, late + [hole.next] + opening)
+    var replayed = last?.carry_to(hole.before()) else hole.before()
+    found = replayed.read_batch(hole.rule, late + [hole.next()] + opening)
     outcome.events.extend(found.events)
     outcome.holes.extend(found.holes)
     outcome.openings.extend(found.openings)
-    last = Replay { hole_ends_at: hole.ends_at(), contact: replayed }
+    last = Replay { hole_ends_at: hole.ends_at, contact: replayed }
   }
 
   if last is some(replay) { contact = replay.carry_to(contact) }

@@ -63,7 +63,7 @@ fn read_in_order(first: Setting, readings: [Reading], late: [Sample]) -> (Contac
 }
 
 fn is_in(hole: Hole, sample: Sample) -> Bool {
-  sample.at < hole.ends_at() and (hole.starts_at() is not some(start) or start < sample.at)
+  sample.at < hole.ends_at and (hole.starts_at is not some(start) or start < sample.at)
 }
 
 fn expect_as_in_time(first: Setting, runs: [Run]) {
@@ -87,9 +87,9 @@ fn expect_as_in_time(first: Setting, runs: [Run]) {
   expect found.events == expected.events and refilled == expected_contact
 
   holes = before.holes.filter(hole => not loaded.has(hole)) + found.holes
-  expect holes.sorted_by(hole => hole.ends_at()) == expected.holes
+  expect holes.sorted_by(hole => hole.ends_at) == expected.holes
   openings = found.openings
-    + before.openings.filter(kept => not loaded.any(hole => hole.ends_at() == kept.hole_ends_at))
+    + before.openings.filter(kept => not loaded.any(hole => hole.ends_at == kept.hole_ends_at))
   expect openings.sorted_by(kept => kept.sample.at) == expected.openings
 }
 
