@@ -38,6 +38,10 @@ pub fn save(edit tx: Tx, by: Uploader, dock_id: Int, holes: [Hole], openings: [O
 // Returns the first hole that ends after each of the times, oldest first. Holes don't overlap, so
 // no other can hold that time. Each lookup starts from the first time after the hole that the last
 // one found, so none steps over the same deleted rows, which stay for as long as a backup runs.
+//
+// `width_bucket(end, times)` counts the times up to `end`, by a binary search. Arrays begin at 1,
+// so one more is the position of the first time after it. If there's none, that reads as null, no
+// hole is found and the search ends.
 pub fn around(edit tx: Tx, by: Uploader, dock_id: Int, times: [Moment]) -> List<Span> {
   if times.is_empty() { return [] }
   (holes, in_order) = (access.holes_for(by), times.sorted())
@@ -66,12 +70,10 @@ pub fn fillings_for(
   spans: [Span],
   late: [Sample],
 ) -> List<Filling> {
-  filled = Set.of(
-    late.map(sample => spans[spans.partition_point(span => span.ends_at <= sample.at)].ends_at)
-  )
+  late_by_hole = refill.group_by_hole(spans.map(span => span.ends_at), late)
   holes = tx.all<Hole>("""
     select distinct on (found.ends_at) found.*
-    from unnest({filled.keys()}::timestamptz[]) filled (ends_at), lateral (
+    from unnest({late_by_hole.keys()}::timestamptz[]) filled (ends_at), lateral (
       select * from {access.holes_for(by)}
       where hole.dock_id = {dock_id} and hole.ends_at >= filled.ends_at
       order by hole.ends_at limit 2) found
@@ -80,31 +82,34 @@ pub fn fillings_for(
     order by found.ends_at
     """)
 
-  // `is true` has Postgres hash the list. Otherwise a plan that it made while the table was small
-  // may go through the whole list for each row.
   ends = holes.map(hole => hole.ends_at)
   openings = tx.all<OpeningSample>("""
     select hole_ends_at, sample.at, sample.mv
     from {access.openings_for(by)}, unnest(times, voltages) sample (at, mv)
-    where dock_id = {dock_id} and hole_ends_at >= {ends[0]}
-      and (hole_ends_at in (select unnest({ends}::timestamptz[]))) is true
+    where dock_id = {dock_id} and hole_ends_at >= {ends[0]} and hole_ends_at {is_among(ends)}
     order by sample.at
     """)
 
-  refill.fillings_of(holes, late, openings)
+  refill.fillings_of(holes, late_by_hole, openings)
 }
 
-// Removes the holes and their openings. `is true` is there for the same reason as above.
+// Removes the holes and their openings.
 pub fn remove(edit tx: Tx, by: Uploader, dock_id: Int, fillings: [Filling]) {
   ends = fillings.map(filling => filling.hole.ends_at)
   tx.execute("""
     delete from {access.holes_for(by)}
-    where dock_id = {dock_id} and ends_at >= {ends[0]}
-      and (ends_at in (select unnest({ends}::timestamptz[]))) is true
+    where dock_id = {dock_id} and ends_at >= {ends[0]} and ends_at {is_among(ends)}
     """)
   tx.execute("""
     delete from {access.openings_for(by)}
-    where dock_id = {dock_id} and hole_ends_at >= {ends[0]}
-      and (hole_ends_at in (select unnest({ends}::timestamptz[]))) is true
+    where dock_id = {dock_id} and hole_ends_at >= {ends[0]} and hole_ends_at {is_among(ends)}
     """)
+}
+
+type AfterColumn {}
+
+// `is true` has Postgres hash the list. Otherwise a plan that it made while the table was small may
+// go through the whole list for each row.
+fn is_among(ends: [Moment]) -> sql.Fragment<AfterColumn> {
+  "in (select unnest({ends}::timestamptz[])) is true"
 }

@@ -12,17 +12,22 @@ import ./refill_spec
 // A hole, with the late samples that go in it and the rest of its opening. Both are oldest first.
 pub data Filling { hole: Hole, late: List<Sample>, opening: List<Sample> }
 
-// Gives each hole its samples. The holes and the openings are oldest first, and each late sample
-// lies in one of the holes.
-pub fn fillings_of(holes: [Hole], late: [Sample], openings: [OpeningSample]) -> List<Filling> {
-  late_by_hole = late
-    .sorted_by(sample => sample.at)
-    .group_by(sample => holes[holes.partition_point(hole => hole.ends_at <= sample.at)].ends_at)
-  opening_by_hole = openings.group_by(kept => kept.hole_ends_at)
+// Late samples, oldest first, by the end of the hole that they lie in.
+pub type LateByHole = Map<Moment, List<Sample>>
 
+// `ends` are those of some holes, oldest first, and each late sample lies in one of them.
+pub fn group_by_hole(ends: [Moment], late: [Sample]) -> LateByHole {
+  late
+    .sorted_by(sample => sample.at)
+    .group_by(sample => ends[ends.partition_point(end => end <= sample.at)])
+}
+
+// Gives each hole its samples. The holes and the openings are oldest first.
+pub fn fillings_of(holes: [Hole], late: LateByHole, openings: [OpeningSample]) -> List<Filling> {
+  opening_by_hole = openings.group_by(kept => kept.hole_ends_at)
   holes.map(hole => Filling {
     hole,
-    late: late_by_hole.get(hole.ends_at) else [],
+    late: late.get(hole.ends_at) else [],
     opening: (opening_by_hole.get(hole.ends_at) else []).map(kept => kept.sample),
   })
 }

@@ -82,8 +82,8 @@ fn expect_as_in_time(first: Setting, runs: [Run]) {
   }
 
   var refilled = copy contact
-  found =
-    refill(edit refilled, fillings_of(loaded, late.reversed(), before.openings), before.events)
+  by_hole = group_by_hole(loaded.map(hole => hole.ends_at), late.reversed())
+  found = refill(edit refilled, fillings_of(loaded, by_hole, before.openings), before.events)
   expect found.events == expected.events and refilled == expected_contact
 
   holes = before.holes.filter(hole => not loaded.has(hole)) + found.holes
