@@ -10,7 +10,7 @@ import server/http
 import server/members
 import server/session
 import server/session_sql
-import ./access { Operator }
+import ./access
 import ./accounts
 import ./api_keys
 import ./clocks

@@ -6,8 +6,7 @@
 // already has still marks a hold that ended, and is dropped only if the dock is now in that state
 // already.
 import ./debounce { Contact, Event, Hole, OpeningSample, Outcome, Rule, Sample }
-import ./debounce_spec { is_no_later }
-import ./refill_spec
+import ./refill_spec  // Nothing here calls it, but its proofs are only checked if it's imported.
 
 // A hole, with the late samples that go in it and the rest of its opening. Both are oldest first.
 pub data Filling { hole: Hole, late: List<Sample>, opening: List<Sample> }
@@ -33,10 +32,10 @@ pub fn fillings_of(holes: [Hole], late: LateByHole, openings: [OpeningSample]) -
 }
 
 // The dock once the hole that ended at `hole_ends_at`, and its opening, have been read again.
-data Replay { hole_ends_at: Moment, contact: Contact }
+pub data Replay { hole_ends_at: Moment, contact: Contact }
 
 // Brings what the dock was at some later time up to date. Nothing reaches past the next hole.
-fn Replay.carry_to(self, later: Contact) -> Contact {
+pub fn Replay.carry_to(self, later: Contact) -> Contact {
   if later.resumed_at != @hole_ends_at { return later }
   Contact {
     state: if later.state == :unknown { @contact.state } else { later.state },
@@ -49,48 +48,6 @@ fn Replay.carry_to(self, later: Contact) -> Contact {
     low_since: if later.low_since == @hole_ends_at { @contact.low_since } else { later.low_since },
     resumed_at: @contact.resumed_at,
   }
-}
-
-// The replay could be that of the hole before `later`. Its holds began no later than the hole
-// ended.
-spec fn Replay.fits(self, later: Contact) -> Bool {
-  end = @hole_ends_at
-  is_no_later(end, later.resumed_at)
-    and is_no_later(later.resumed_at, later.last_sample_at)
-    and (if later.high_since == end {
-      later.resumed_at == end
-        and later.state != :detached
-        and @contact.high_since is some(start)
-        and start <= end
-    })
-    and (if later.low_since == end {
-      later.resumed_at == end
-        and later.state != :attached
-        and @contact.low_since is some(start)
-        and start <= end
-    })
-}
-
-// This is why only the opening is kept. After it, reading a sample again would do just what
-// `carry_to` does, and would end no hold that didn't end the first time.
-pub proof fn opening_is_enough(replay: Replay, later: Contact, rule: Rule, sample: Sample) {
-  require replay.fits(later), not is_no_later(sample.at, later.last_sample_at)
-
-  spec gapped = after_reading(later, rule, sample)
-  spec filled = after_reading(replay.carry_to(later), rule, sample)
-  claim if not (gapped.0.is_opening() and gapped.0.resumed_at == replay.hole_ends_at) {
-    replay.fits(gapped.0)
-      and filled.0 == replay.carry_to(gapped.0)
-      and every event in filled.1 { event.kind == :unknown or gapped.1.has(event) }
-  }
-}
-
-// Only the proof above calls this.
-fn after_reading(take contact: Contact, rule: Rule, sample: Sample) -> (Contact, List<Event>) {
-  proved require not is_no_later(sample.at, contact.last_sample_at)
-
-  events = contact.read_sample(rule, sample)
-  (contact, events)
 }
 
 // Returns the events, holes and openings that replace these ones, and updates the dock's `contact`.

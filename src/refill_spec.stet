@@ -1,10 +1,11 @@
 // What late samples do to a dock, by comparing its history with them and without. The rule itself
 // is in debounce_spec.stet.
-import ./debounce { Contact, Rule, Sample, State }
+import ./debounce { Contact, Event, Rule, Sample, State }
 import ./debounce_spec {
   History, after_batch, after_sample, contact_for, is_gap, is_no_later, remembers,
 }
 import ./dock_time_spec { Period, is_consistent, micros_known }
+import ./refill { Replay }
 
 // A sample that the dock had, and the late ones that count as having come just before it.
 pub spec data Arrival { rule: Rule, is_rule_new: Bool, late: List<Sample>, sample: Sample }
@@ -137,4 +138,48 @@ pub proof fn counted_time_stays(
     dock_time_spec.sample_earns(period, state, a, rule, last.sample)
     dock_time_spec.sample_earns(period, state, b, rule, last.sample)
   }
+}
+
+// ## Why only a hole's opening is kept
+
+// The replay could be that of the hole before `later`. Its holds began no later than the hole
+// ended.
+spec fn fits(replay: Replay, later: Contact) -> Bool {
+  end = replay.hole_ends_at
+  is_no_later(end, later.resumed_at)
+    and is_no_later(later.resumed_at, later.last_sample_at)
+    and (if later.high_since == end {
+      later.resumed_at == end
+        and later.state != :detached
+        and replay.contact.high_since is some(start)
+        and start <= end
+    })
+    and (if later.low_since == end {
+      later.resumed_at == end
+        and later.state != :attached
+        and replay.contact.low_since is some(start)
+        and start <= end
+    })
+}
+
+// After the opening, reading a sample again would do just what `Replay.carry_to` does, and
+// would end no hold that didn't end the first time.
+pub proof fn opening_is_enough(replay: Replay, later: Contact, rule: Rule, sample: Sample) {
+  require fits(replay, later), not is_no_later(sample.at, later.last_sample_at)
+
+  spec gapped = after_reading(later, rule, sample)
+  spec filled = after_reading(replay.carry_to(later), rule, sample)
+  claim if not (gapped.0.is_opening() and gapped.0.resumed_at == replay.hole_ends_at) {
+    fits(replay, gapped.0)
+      and filled.0 == replay.carry_to(gapped.0)
+      and every event in filled.1 { event.kind == :unknown or gapped.1.has(event) }
+  }
+}
+
+// Only the proof above calls this.
+fn after_reading(take contact: Contact, rule: Rule, sample: Sample) -> (Contact, List<Event>) {
+  proved require not is_no_later(sample.at, contact.last_sample_at)
+
+  events = contact.read_sample(rule, sample)
+  (contact, events)
 }
