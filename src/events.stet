@@ -25,15 +25,17 @@ data Wanted is http.Query {
   limit: PageSize = 1000,
 }
 
-data Dock is Row { event_count: Int, revision: Int }
+data Counts is Row { event_count: Int, revision: Int }
 
 data EventView is Json, Row { number: Int, kind: Kind, at: Moment }
 data EventList is Json { items: List<EventView>, has_more: Bool, revision: Int, kept: Int }
 
 // The reply is right only because its statements all see the database at one moment.
 fn list_events(viewer: SignedIn<Text>, edit tx: Tx, id: Int, wanted: Wanted) -> EventList {
-  Dock { event_count, revision } = error.found(
-    tx.one<Dock>("select event_count, revision from {access.visible_docks(viewer)} where id = {id}")
+  Counts { event_count, revision } = error.found(
+    tx.one<Counts>(
+      "select event_count, revision from {access.visible_docks(viewer)} where id = {id}"
+    )
   )
   seen = wanted.revision else revision
   error.check(seen <= revision, "The dock hasn't reached that revision.", code: "bad_revision")

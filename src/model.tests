@@ -207,7 +207,7 @@ type Actions = List<Action> where it.size <= 24
 
 // A dock as its station and a dashboard see it. Its clock starts so that March begins partway
 // through.
-data Dock {
+data TestedDock {
   name: DockName,
   station: TestClient,
   model: Model = Model {},
@@ -235,7 +235,7 @@ fn count_same(a: [(Text, Int)], b: [(Text, Int)]) -> Int {
 }
 
 // The dashboard asks for one page, and returns whether there's more.
-fn Dock.poll(edit self, viewer: TestClient) -> Bool {
+fn TestedDock.poll(edit self, viewer: TestClient) -> Bool {
   page = viewer.get("/docks/{@name.id}/events?after={@shown.size}&revision={@revision}&limit=2")
   kept = page.int_at("kept")
   expect kept == ([@shown.size] + @model.spared[@revision..]).min()
@@ -253,7 +253,7 @@ fn Dock.poll(edit self, viewer: TestClient) -> Bool {
   has_more
 }
 
-fn Dock.send(edit self, batch: [(Int, Int)]) {
+fn TestedDock.send(edit self, batch: [(Int, Int)]) {
   before = @model
   var fates = List<Fate>(), last_added: Int? = none
   corrected = batch.map(((stamp, mv)) => (@model.time_for(stamp), mv))
@@ -286,12 +286,12 @@ fn Dock.send(edit self, batch: [(Int, Int)]) {
   for (at, mv) in corrected { expect @model.receive(at, mv, none) is :lost | :ignored }
 }
 
-fn Dock.send_from(edit self, first: Int) {
+fn TestedDock.send_from(edit self, first: Int) {
   @send(copy @taken[first..])
   @first_unsent = @taken.size
 }
 
-fn Dock.act(edit self, operator: TestClient, action: Action) {
+fn TestedDock.act(edit self, operator: TestClient, action: Action) {
   match action {
     :take_samples(pause, voltage, repeats) => for _ in 0..repeats {
       @now += pause.micros(@model.rule)
@@ -321,7 +321,7 @@ fn Dock.act(edit self, operator: TestClient, action: Action) {
   }
 }
 
-fn Dock.expect_same(self, viewer: TestClient) {
+fn TestedDock.expect_same(self, viewer: TestClient) {
   shown = viewer.get("/docks/{@name.id}")
   expect shown.text_at("state") == @model.state() and shown.json_at("rule") == @model.rule.as_json()
   expect shown.int_at("event_count") == @model.events.size
@@ -338,7 +338,7 @@ fn Dock.expect_same(self, viewer: TestClient) {
   }
 }
 
-fn Dock.sheet_row(self, from: Int, to: Int) -> Text {
+fn TestedDock.sheet_row(self, from: Int, to: Int) -> Text {
   (docked, empty) = (@model.micros_in("attached", from, to), @model.micros_in("detached", from, to))
   "{@name.row_start} | " + [docked, empty, to - from - docked - empty].map(in_seconds).join(" | ")
 }
@@ -350,9 +350,9 @@ fn compare(a: [Action], b: [Action], c: [Action]) {
     expect try_add_dock(olga, 1, "B").status() == 201
     expect try_add_dock(olga, add_station(olga, "Bay 2"), "A").status() == 201
     var docks = [
-      Dock { name: :a, station },
-      Dock { name: :b, station },
-      Dock { name: :c, station: issue_key(olga, 2) },
+      TestedDock { name: :a, station },
+      TestedDock { name: :b, station },
+      TestedDock { name: :c, station: issue_key(olga, 2) },
     ]
 
     for turn in 0..=max(a.size, max(b.size, c.size)) {

@@ -15,7 +15,7 @@ pub fn add_routes(edit router: http.Router<Text>) {
   router.with(access.for_viewers, group => group.query("GET /dock-time/:month", download))
 }
 
-data Dock is Row { id: Int, station: Text, name: Text, last_sample_at: Moment? }
+data NamedDock is Row { id: Int, station: Text, name: Text, last_sample_at: Moment? }
 
 // `latest` has each dock's last event up to `time`.
 data Cutoff { time: Moment, latest: Map<Int, Entry> }
@@ -35,14 +35,14 @@ fn cutoff_at(viewer: SignedIn<Text>, edit tx: Tx, time: Moment) -> Cutoff {
 
 // The sheet's statements found the rows that the ledger saved for a dock with this history. That
 // needs them all to have seen the database at one moment.
-spec fn Cutoff.is_from(self, dock: Dock, history: History) -> Bool {
+spec fn Cutoff.is_from(self, dock: NamedDock, history: History) -> Bool {
   is_consistent(history)
     and dock.last_sample_at == history.last_sample_at
     and sums_up(@latest.get(dock.id), events_until(@time, history.events))
 }
 
 // Nothing is known after a dock's last sample, so a silent station earns no dock time.
-fn Cutoff.totals_of(self, dock: Dock) -> Totals {
+fn Cutoff.totals_of(self, dock: NamedDock) -> Totals {
   claim if dock.last_sample_at is none { result == Totals {} }
   claim every history: History {
     if @is_from(dock, history) and history.last_sample_at is some(end) {
@@ -62,7 +62,7 @@ fn Cutoff.totals_of(self, dock: Dock) -> Totals {
 data Share { docked: Duration, empty: Duration, unknown: Duration }
 
 // Returns how the dock spent the time between two cutoffs.
-fn share_of(dock: Dock, start: Cutoff, end: Cutoff) -> Share {
+fn share_of(dock: NamedDock, start: Cutoff, end: Cutoff) -> Share {
   claim every history: History {
     if start.is_from(dock, history) and end.is_from(dock, history) and start.time <= end.time {
       period = Period { from: start.time, to: end.time }
@@ -99,7 +99,7 @@ fn in_seconds(length: Duration) -> Text {
 fn download(viewer: SignedIn<Text>, edit tx: Tx, month: YearMonth) -> Response {
   start = cutoff_at(viewer, edit tx, month.first_day().start_of_day())
   end = cutoff_at(viewer, edit tx, month.last_day().start_of_day() + 24h)
-  docks = tx.all<Dock>("""
+  docks = tx.all<NamedDock>("""
     select dock.id, station.name as station, dock.name, dock.last_sample_at
     from {access.visible_docks(viewer)}
     join {access.visible_stations(viewer)} on station.id = dock.station_id
