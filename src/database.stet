@@ -1,4 +1,18 @@
-// The tables.
+// The tables, and the migrations that make them. Today they are:
+//
+//   station       A station's name and its clock's current offset.
+//   dock          A dock's name, rule, Contact, count of events and revision.
+//   event         Each of a dock's events, by number, with its running totals of dock time.
+//   latest_event  A copy of a dock's last event, which an upload loads in place of them all.
+//   revision      How many events a dock's revisions spared, for working out `kept`.
+//   hole          A dock's gaps and the time before its first sample, with what filling them needs.
+//   opening       The samples of the hold that follows a hole, with a row for each batch.
+//   latest_era    A dock's latest stamp and its offset, and how much of the dock's past is closed.
+//   past_era      Each earlier offset that a dock's stamps had, and the last stamp that had it.
+//   removal       The operators who have been removed.
+//
+// The rest belong to the server library. Operators are in st_member, their sessions in st_session,
+// and the stations' and the dashboard's keys in st_key.
 import server/api_keys_sql
 import server/db
 import server/db_group

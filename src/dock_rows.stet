@@ -98,7 +98,7 @@ spec fn DockRows.stand_for(self, history: History) -> Bool {
     and sums_up(@latest, history.events)
 }
 
-// `agree` never turns away an upload for a dock that only this module has changed.
+// `agree` never turns away an upload for a dock that only these functions have changed.
 pub proof fn right_rows_agree(rows: DockRows, history: History) {
   claim if rows.stand_for(history) { rows.agree() }
 }
