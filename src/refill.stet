@@ -6,7 +6,7 @@
 // already has still marks a hold that ended, and is dropped only if the dock is now in that state
 // already.
 import ./debounce { Contact, Event, Hole, OpeningSample, Outcome, Rule, Sample }
-import ./refill_spec  // Nothing here calls it, but its proofs are only checked if it's imported.
+import ./refill_spec  // Nothing calls it. Without this, proving src/main.stet would leave it out.
 
 // A hole, with the late samples that go in it and the rest of its opening. Both are oldest first.
 pub data Filling { hole: Hole, late: List<Sample>, opening: List<Sample> }
